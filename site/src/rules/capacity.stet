@@ -1,0 +1,92 @@
+// Adds up what is asked of the cluster, and finds how many servers that takes.
+import ./cluster { Cluster }
+import ./units { Bytes, Hour, Hourly, Servers }
+
+// What one stream or reader asks of the cluster. `team` is its owner's position among the teams.
+pub data Load { team: Size, stored: Bytes, traffic: Hourly, copies: Size }
+
+pub data Demand { stored: Bytes, traffic: Hourly, busiest_hour: Hour, most_copies: Size }
+
+pub fn Demand.peak(self) -> Bytes { @traffic[@busiest_hour] }
+
+pub fn add_up(loads: [Load]) -> Demand {
+  claim result.stored == loads.sum(load => load.stored)
+  claim every hour in 0..24 {
+    result.traffic[hour] == loads.sum(load => load.traffic[hour])
+  }
+
+  claim every hour in 0..24 { result.traffic[hour] <= result.peak() }
+  claim every load in loads { load.copies <= result.most_copies }
+  claim result.most_copies == 0 or loads.any(load => load.copies == result.most_copies)
+
+  traffic: Hourly = List.filled_by(24, hour => traffic_at(loads, hour))
+  Demand {
+    stored: loads.sum(load => load.stored),
+    busiest_hour: busiest_hour(traffic),
+    traffic,
+    most_copies: loads.map(load => load.copies).max() else 0,
+  }
+}
+
+pub fn traffic_at(loads: [Load], hour: Hour) -> Bytes { loads.sum(load => load.traffic[hour]) }
+
+// Of hours that tie, the earliest counts as the busiest.
+fn busiest_hour(traffic: Hourly) -> Hour {
+  claim every hour in 0..24 { traffic[hour] <= traffic[result] }
+  claim every hour in 0..result { traffic[hour] < traffic[result] }
+
+  var busiest: Hour = 0
+  for hour in 0..24 {
+    if traffic[hour] > traffic[busiest] { busiest = hour }
+  }
+
+  busiest
+}
+
+// What sets the number of servers.
+pub type Limit = disk | traffic | both | copies | nothing
+
+// `working` servers carry everything, and `total` has the spares too.
+pub data Sizing { for_disk: Servers, for_traffic: Servers, working: Servers, total: Servers }
+
+pub fn servers_for(needed: Bytes, each_offers: Bytes) -> Servers {
+  require each_offers > 0
+  claim result * each_offers >= needed
+  claim (result - 1) * each_offers < needed
+
+  (needed + each_offers - 1) / each_offers
+}
+
+// Two copies on one server would be lost together, so each copy needs a server of its own.
+pub spec fn can_carry(servers: Int, demand: Demand, cluster: Cluster) -> Bool {
+  servers * cluster.usable_disk() >= demand.stored
+    and servers * cluster.usable_traffic() >= demand.peak()
+    and servers >= demand.most_copies
+}
+
+pub fn size(demand: Demand, cluster: Cluster) -> Sizing {
+  claim result.total == result.working + cluster.spares
+  claim can_carry(result.working, demand, cluster)
+  claim not can_carry(result.working - 1, demand, cluster)
+
+  // The limit that's named is the one that would be broken with a server fewer.
+  spec lacks_disk = (result.working - 1) * cluster.usable_disk() < demand.stored
+  spec lacks_traffic = (result.working - 1) * cluster.usable_traffic() < demand.peak()
+  claim (result.limit() is :disk | :both) == (result.working > 0 and lacks_disk)
+  claim (result.limit() is :traffic | :both) == (result.working > 0 and lacks_traffic)
+
+  for_disk = servers_for(demand.stored, cluster.usable_disk())
+  for_traffic = servers_for(demand.peak(), cluster.usable_traffic())
+  working = max(max(for_disk, for_traffic), i128(demand.most_copies))
+  Sizing { for_disk, for_traffic, working, total: working + cluster.spares }
+}
+
+pub fn Sizing.limit(self) -> Limit {
+  if @working == 0 { return :nothing }
+  match (@for_disk == @working, @for_traffic == @working) {
+    (true, true) => :both
+    (true, false) => :disk
+    (false, true) => :traffic
+    (false, false) => :copies
+  }
+}

@@ -1,0 +1,40 @@
+// What one server offers and costs, and how the cluster is run.
+import json { Json }
+import ./units { Bytes, Cents, gigabyte, megabyte, seconds_per_hour }
+
+pub type Usd = Decimal(2)
+pub type Price = Usd where 0 <= it <= 1_000_000, "Enter a price from 0 to 1,000,000."
+pub type Rating = Int where 1 <= it <= 10_000_000, "Enter a whole number from 1 to 10,000,000."
+pub type Ceiling = Int where 1 <= it <= 100, "Enter a percentage from 1 to 100."
+pub type Percent = Int where 0 <= it <= 100, "Enter a percentage from 0 to 100."
+pub type Spares = Int where 0 <= it <= 1000, "Enter from 0 to 1,000 spares."
+
+pub data Cluster {
+  monthly_price: Price = 640,
+  disk_gb: Rating = 4000,
+  disk_ceiling: Ceiling = 75,
+  mb_per_second: Rating = 50,
+  traffic_ceiling: Ceiling = 70,
+  spares: Spares = 2,
+  // This much of a server's price is put down to its disk, and the rest to its traffic.
+  disk_price_percent: Percent = 50,
+}
+
+pub Cluster is Json
+
+// How much one server may hold.
+pub fn Cluster.usable_disk(self) -> Bytes {
+  claim result > 0 and result * 100 == @disk_gb * gigabyte * @disk_ceiling
+
+  i128(@disk_gb) * @disk_ceiling * (gigabyte / 100)
+}
+
+// How much one server may write and read in an hour.
+pub fn Cluster.usable_traffic(self) -> Bytes {
+  claim result > 0
+  claim result * 100 == @mb_per_second * megabyte * seconds_per_hour * @traffic_ceiling
+
+  i128(@mb_per_second) * @traffic_ceiling * (megabyte * seconds_per_hour / 100)
+}
+
+pub fn Cluster.server_price(self) -> Cents { @monthly_price.units }
