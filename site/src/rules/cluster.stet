@@ -18,6 +18,8 @@ pub data Cluster {
   spares: Spares = 2,
   // This much of a server's price is put down to its disk, and the rest to its traffic.
   disk_price_percent: Percent = 50,
+  // When just one of the two sets the count, this puts the whole price down to that one.
+  charges_only_the_limit: Bool = false,
 }
 
 pub Cluster is Json

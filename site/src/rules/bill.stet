@@ -1,0 +1,168 @@
+// Divides the price of the servers among those who use them.
+//
+// A server's price is split between its disk and its traffic. A load pays for the fraction of a
+// disk that it fills, and for the fraction of a server's traffic that it takes in the cluster's
+// busiest hour, since that's the hour the servers are bought for. The rest is idle capacity.
+import ./capacity { Load, Sizing }
+import ./cluster { Cluster }
+import ./units { Bytes, Cents, Hour, Servers }
+
+pub data Charge { storage: Cents = 0, traffic: Cents = 0 }
+
+pub fn Charge.total(self) -> Cents { @storage + @traffic }
+
+fn Charge.plus(self, other: Charge) -> Charge {
+  Charge { storage: @storage + other.storage, traffic: @traffic + other.traffic }
+}
+
+fn Charge.times(self, servers: Servers) -> Charge {
+  Charge { storage: @storage * servers, traffic: @traffic * servers }
+}
+
+pub data Line { team: Size, charge: Charge }
+
+spec fn owed_by(team: Int, lines: [Line]) -> Int {
+  lines.sum(line => if line.team == team { line.charge.storage + line.charge.traffic } else { 0 })
+}
+
+// There's a line for each load, and a charge for each team.
+pub type Bill {
+  pub readonly total: Cents,
+  pub readonly per_server: Charge,
+  pub readonly lines: List<Line>,
+  pub readonly teams: List<Charge>,
+  pub readonly spares: Charge,
+  pub readonly unused: Charge,
+}
+  claim @teams.sum(team => team.storage)
+      + @teams.sum(team => team.traffic)
+      + @spares.storage
+      + @spares.traffic
+      + @unused.storage
+      + @unused.traffic
+    == @total
+  claim every team, charge in @teams { charge.storage + charge.traffic == owed_by(team, @lines) }
+
+pub fn Bill.idle(self) -> Charge {
+  claim @teams.sum(team => team.storage)
+      + @teams.sum(team => team.traffic)
+      + result.storage
+      + result.traffic
+    == @total
+
+  @spares.plus(@unused)
+}
+
+// What it costs to fill one server's disk, and to take all of one server's traffic.
+fn split_price(cluster: Cluster, sizing: Sizing) -> Charge {
+  claim result.storage + result.traffic == cluster.server_price()
+
+  disk_percent = match sizing.limit() {
+    :disk if cluster.charges_only_the_limit => 100
+    :traffic if cluster.charges_only_the_limit => 0
+    else => cluster.disk_price_percent
+  }
+
+  storage = cluster.server_price() * disk_percent / 100
+  Charge { storage, traffic: cluster.server_price() - storage }
+}
+
+// Nobody pays for more than they use, or a whole cent less.
+spec fn is_fair(charge: Int, used: Int, server_offers: Int, server_price: Int) -> Bool {
+  charge * server_offers <= used * server_price < (charge + 1) * server_offers
+}
+
+pub spec fn is_fair_line(
+  line: Line,
+  load: Load,
+  hour: Hour,
+  cluster: Cluster,
+  per_server: Charge,
+) -> Bool {
+  line.team == load.team
+    and is_fair(line.charge.storage, load.stored, cluster.usable_disk(), per_server.storage)
+    and is_fair(
+      line.charge.traffic,
+      load.traffic[hour],
+      cluster.usable_traffic(),
+      per_server.traffic,
+    )
+}
+
+fn price_of(used: Bytes, server_offers: Bytes, server_price: Cents) -> Cents {
+  require server_offers > 0
+  claim is_fair(result, used, server_offers, server_price)
+
+  used * server_price / server_offers
+}
+
+fn price_load(load: Load, hour: Hour, cluster: Cluster, per_server: Charge) -> Line {
+  claim is_fair_line(result, load, hour, cluster, per_server)
+
+  storage = price_of(load.stored, cluster.usable_disk(), per_server.storage)
+  traffic = price_of(load.traffic[hour], cluster.usable_traffic(), per_server.traffic)
+  Line { team: load.team, charge: Charge { storage, traffic } }
+}
+
+fn total_by_team(lines: [Line], team_count: Size) -> List<Charge> {
+  proved require every line in lines { line.team < team_count }
+  claim result.size == team_count
+  claim result.sum(team => team.storage) == lines.sum(line => line.charge.storage)
+  claim result.sum(team => team.traffic) == lines.sum(line => line.charge.traffic)
+  claim every team, charge in result { charge.storage + charge.traffic == owed_by(team, lines) }
+
+  var teams = List.filled(team_count, Charge {})
+  for line in lines { teams[line.team] = teams[line.team].plus(line.charge) }
+
+  teams
+}
+
+// `hour` is the cluster's busiest.
+pub fn draw_up(
+  loads: [Load],
+  team_count: Size,
+  hour: Hour,
+  sizing: Sizing,
+  cluster: Cluster,
+) -> Bill {
+  proved require every load in loads { load.team < team_count }
+  proved require sizing.total == sizing.working + cluster.spares
+  proved require loads.sum(load => load.stored) <= sizing.working * cluster.usable_disk()
+  proved require loads.sum(load => load.traffic[hour]) <= sizing.working * cluster.usable_traffic()
+  claim result.total == sizing.total * cluster.server_price()
+  claim result.per_server.storage + result.per_server.traffic == cluster.server_price()
+  claim result.spares.storage + result.spares.traffic == cluster.spares * cluster.server_price()
+  claim result.lines.size == loads.size and result.teams.size == team_count
+  claim every at, load in loads {
+    is_fair_line(result.lines[at], load, hour, cluster, result.per_server)
+  }
+
+  per_server = split_price(cluster, sizing)
+  var lines = List<Line>(), charged = Charge {}
+  for at, load in loads {
+    invariant charged.storage * cluster.usable_disk()
+      <= loads[..at].sum(done => done.stored) * per_server.storage
+    invariant charged.traffic * cluster.usable_traffic()
+      <= loads[..at].sum(done => done.traffic[hour]) * per_server.traffic
+
+    line = price_load(load, hour, cluster, per_server)
+    charged = charged.plus(line.charge)
+    lines.push(line)
+  }
+
+  // The teams are never charged more than the working servers cost, so what's left isn't negative.
+  working = per_server.times(sizing.working)
+  prove charged.storage <= working.storage and charged.traffic <= working.traffic
+
+  Bill {
+    total: sizing.total * cluster.server_price(),
+    per_server,
+    teams: total_by_team(lines, team_count),
+    lines,
+    spares: per_server.times(cluster.spares),
+    unused: Charge {
+      storage: working.storage - charged.storage,
+      traffic: working.traffic - charged.traffic,
+    },
+  }
+}

@@ -1,0 +1,59 @@
+import ./capacity
+import ./units { gigabyte }
+
+// Each server costs $100, may hold 500 GB, and may move 18 GB in an hour.
+const small = Cluster {
+  monthly_price: 100,
+  disk_gb: 1000,
+  disk_ceiling: 50,
+  mb_per_second: 10,
+  traffic_ceiling: 50,
+  spares: 1,
+  disk_price_percent: 40,
+}
+
+fn load(team: Size, stored_gb: Size, hour: Hour, moved_gb: Size) -> Load {
+  var traffic = List<Bytes>.filled(24, 0)
+  traffic[hour] = moved_gb * gigabyte
+  Load { team, stored: stored_gb * gigabyte, traffic, copies: 1 }
+}
+
+fn billed(loads: [Load], cluster: Cluster = small) -> Bill {
+  demand = capacity.add_up(loads)
+  draw_up(loads, 3, demand.busiest_hour, capacity.size(demand, cluster), cluster)
+}
+
+fn team_totals(bill: Bill) -> List<Cents> { bill.teams.map(team => team.total()) }
+
+test "a team pays for its disk, and for traffic only in the busiest hour" {
+  bill = billed([load(0, 250, 9, 45), load(2, 500, 3, 18), load(0, 125, 3, 1)])
+  expect bill.total == 400_00
+  expect bill.teams
+    == [Charge { storage: 30_00, traffic: 150_00 }, Charge {}, Charge { storage: 40_00 }]
+  expect bill.spares.total() == 100_00
+  expect bill.unused == Charge { storage: 50_00, traffic: 30_00 }
+}
+
+test "equal loads pay the same, and the odd cent is idle" {
+  bill = billed([load(0, 0, 9, 6), load(1, 0, 9, 6), load(2, 0, 9, 6)], cluster: Cluster {
+    ..small,
+    disk_price_percent: 0,
+  })
+
+  expect team_totals(bill) == [33_33, 33_33, 33_33]
+  expect bill.unused.total() == 1
+}
+
+test "the whole price can be put down to whatever sets the count" {
+  cluster = Cluster { ..small, charges_only_the_limit: true }
+  expect team_totals(billed([load(0, 250, 9, 0), load(1, 0, 9, 27)], cluster)) == [0, 150_00, 0]
+  expect team_totals(billed([load(0, 750, 9, 0), load(1, 0, 9, 9)], cluster)) == [150_00, 0, 0]
+
+  // When both ask for one server, the usual split applies.
+  expect team_totals(billed([load(0, 250, 9, 0), load(1, 0, 9, 9)], cluster)) == [20_00, 30_00, 0]
+}
+
+test "with no loads, the whole bill is idle" {
+  bill = billed([])
+  expect bill.total == 100_00 and bill.idle().total() == 100_00
+}
