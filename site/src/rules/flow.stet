@@ -1,0 +1,59 @@
+// A flow is one line of the sheet: a feed, a filtered stream or a reader. The first two are
+// streams, which keep their messages and can be read.
+import json { Json }
+import ./profile { Profile }
+import ./units { Hour }
+
+pub type Name = Text where 1 <= it.char_count() <= 60, "Enter a name of up to 60 characters."
+pub type MessageSize = Int where 1 <= it <= 10_000_000, "Enter from 1 to 10,000,000 bytes."
+pub type Days = Int where 1 <= it <= 3650, "Enter from 1 to 3,650 days."
+pub type Copies = Int where 1 <= it <= 9, "Enter from 1 to 9 copies."
+pub type Hundredths = Decimal(2)
+pub type Portion = Hundredths where 0 <= it <= 100, "Enter a percentage from 0 to 100."
+pub type Reads = Int where 1 <= it <= 1000, "Enter from 1 to 1,000 reads."
+pub type BatchHours = Int where 1 <= it <= 24, "Enter from 1 to 24 hours."
+
+pub data Keeping { days: Days = 7, copies: Copies = 3 }
+
+pub data Feed { message_bytes: MessageSize, profile: Profile, keeping: Keeping = Keeping {} }
+
+// A filter reads all of its source, and keeps some of it. Without a `message_bytes` of its own, its
+// messages are as large as the source's.
+pub data Filter {
+  source: Int,
+  percent_kept: Portion,
+  message_bytes: MessageSize? = none,
+  keeping: Keeping = Keeping {},
+}
+
+// A batch reads a whole day's messages, evenly over some hours that may run past midnight.
+pub data Batch { start: Hour, hours: BatchHours }
+
+pub fn Batch.runs_at(self, hour: Hour) -> Bool {
+  claim result == (@start <= hour < @start + @hours or hour + 24 < @start + @hours)
+
+  (hour - @start).floor_mod(24) < @hours
+}
+
+// Without a batch, a reader reads each message as it arrives.
+pub data Reader { source: Int, reads: Reads = 1, batch: Batch? = none }
+
+pub type Kind = feed(Feed) | filter(Filter) | reader(Reader)
+
+pub Kind is Json { tag = :member("type") }
+
+// `team` is the owner's position among the sheet's teams.
+pub data Flow { key id: Int, name: Name, team: Size, kind: Kind, is_proposed: Bool = false }
+
+pub Flow is Json
+
+pub fn Flow.is_stream(self) -> Bool { @kind is not :reader(_) }
+
+// The id of the stream that it reads.
+pub fn Flow.source(self) -> Int? {
+  match @kind {
+    :feed(_) => none
+    :filter(filter) => filter.source
+    :reader(reader) => reader.source
+  }
+}

@@ -1,0 +1,89 @@
+import ./flow { Feed, Filter, Reader }
+import ./profile { Profile, shape_of }
+
+fn feed(id: Int, team: Size = 0) -> Flow {
+  profile = Profile { peak: 10, shape: shape_of(:steady) }
+  Flow { id, name: "Feed", team, kind: :feed(Feed { message_bytes: 1, profile }) }
+}
+
+fn filter(id: Int, source: Int) -> Flow {
+  Flow { id, name: "Filter", team: 0, kind: :filter(Filter { source, percent_kept: 50 }) }
+}
+
+fn reader(id: Int, source: Int) -> Flow {
+  Flow { id, name: "Reader", team: 0, kind: :reader(Reader { source }) }
+}
+
+// Feed 1 has filter 2, which has reader 3. Feed 4 has reader 5.
+fn two_feeds() -> Sheet {
+  var sheet = Sheet("Test", "Depots")
+  for flow in [feed(1), filter(2, 1), reader(3, 2), feed(4), reader(5, 4)] { sheet.put(flow) }
+
+  sheet
+}
+
+fn ids(flows: [Flow]) -> List<Int> { flows.map(flow => flow.id) }
+
+test "removing a stream takes its dependents, and nothing else" {
+  expect ids(two_feeds().without([1]).flows) == [4, 5]
+  expect ids(two_feeds().without([2]).flows) == [1, 4, 5]
+  expect ids(two_feeds().dependents(1)) == [2, 3]
+}
+
+test "a filter can move to a later feed, and its reader goes with it" {
+  var sheet = two_feeds()
+  sheet.put(filter(2, 4))
+  expect ids(sheet.flows) == [1, 4, 5, 2, 3]
+  expect ids(sheet.dependents(4)) == [5, 2, 3]
+}
+
+test "a source has to be a stream that doesn't depend on the flow" {
+  var sheet = two_feeds()
+  sheet.put(filter(6, 2))
+  expect sheet.put(filter(2, each(2, 5, 6, 99))) fails Refusal.no_such_source
+}
+
+type FewIds = Int where 1 <= it <= 6
+
+test "no change of source loses a flow" (moves: List<(FewIds, FewIds)>) {
+  var sheet = two_feeds()
+  for (id, source) in moves {
+    others = sheet.flows.filter(flow => flow.id != id)
+    sheet.put(filter(id, source)) catch _ { continue }
+    expect sheet.flow(id) == filter(id, source)
+    expect others.all(flow => sheet.flows.has(flow))
+  }
+}
+
+test "two teams can't share a name, however it's spelled" {
+  var sheet = two_feeds()
+  sheet.add_team("Fleet")
+  expect sheet.add_team("FLEET") fails Refusal.name_taken
+  expect sheet.rename_team(0, "fleet") fails Refusal.name_taken
+  sheet.rename_team(1, "FLEET")
+  expect sheet.teams == ["Depots", "FLEET"]
+}
+
+test "only a team that owns nothing can be removed, and never the last" {
+  var sheet = Sheet("Test", "Depots")
+  expect sheet.remove_team(0) fails Refusal.last_team
+  sheet.add_team("Fleet")
+  sheet.put(feed(1, team: 1))
+  expect sheet.remove_team(1) fails Refusal.team_in_use
+  sheet.remove_team(0)
+  expect sheet.teams[sheet.flows[0].team] == "Fleet"
+}
+
+test "a saved sheet reads back, unless its links are broken" {
+  text = json.encode(two_feeds())
+  expect json.try_decode<Sheet>(text) == two_feeds()
+  expect json.try_decode<Sheet>(text.replace(`"source":4`, `"source":3`)) is none
+  expect json.try_decode<Sheet>(text.replace(`"id":5`, `"id":1`)) is none
+  expect json.try_decode<Sheet>(text.replace(`"team":0`, `"team":1`)) is none
+}
+
+test "a full sheet takes no more flows, but can still be edited" {
+  var sheet = Sheet { ..Sheet("Test", "Depots"), flows: List.filled_by(500, id => feed(id)) }
+  expect sheet.put(feed(500)) fails Refusal.full
+  sheet.put(feed(7))
+}
