@@ -13,7 +13,7 @@ pub data Cluster {
   monthly_price: Price = 640,
   disk_gb: Rating = 4000,
   disk_ceiling: Ceiling = 75,
-  mb_per_second: Rating = 50,
+  mb_per_second: Rating = 60,
   traffic_ceiling: Ceiling = 70,
   spares: Spares = 2,
   // This much of a server's price is put down to its disk, and the rest to its traffic.

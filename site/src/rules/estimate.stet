@@ -1,0 +1,45 @@
+// Everything that's worked out from a sheet. The claims here are the rules in SPEC.md.
+import ./bill { Bill, draw_up, is_fair_line }
+import ./capacity { Demand, Load, Sizing, add_up, can_carry, size }
+import ./loads { follow }
+import ./sheet { Sheet }
+
+// `loads` and the bill's lines are in the order of the sheet's flows.
+pub data Estimate { loads: List<Load>, demand: Demand, sizing: Sizing, bill: Bill }
+
+pub fn Estimate.of(sheet: Sheet) -> Estimate {
+  spec cluster = sheet.cluster
+  spec in_service = result.sizing.total - cluster.spares
+
+  // With the spares out of service, the rest hold all that's stored and carry every hour's traffic.
+  claim result.loads.sum(load => load.stored) <= in_service * cluster.usable_disk()
+  claim every hour in 0..24 {
+    result.loads.sum(load => load.traffic[hour]) <= in_service * cluster.usable_traffic()
+  }
+
+  // Nobody buys a server that they could do without.
+  claim not can_carry(in_service - 1, result.demand, cluster)
+
+  // The bill is for all the servers. Its type claims that the teams and idle capacity add up to it.
+  claim result.bill.total == result.sizing.total * cluster.monthly_price.units
+  claim result.bill.teams.size == sheet.teams.size
+  claim result.loads.size == sheet.flows.size and result.bill.lines.size == sheet.flows.size
+
+  // Each flow is charged to its own team, for what it uses.
+  claim every at, flow in sheet.flows { result.bill.lines[at].team == flow.team }
+  claim every at, load in result.loads {
+    is_fair_line(
+      result.bill.lines[at],
+      load,
+      result.demand.busiest_hour,
+      cluster,
+      result.bill.per_server,
+    )
+  }
+
+  loads = follow(sheet)
+  demand = add_up(loads)
+  sizing = size(demand, sheet.cluster)
+  bill = draw_up(loads, sheet.teams.size, demand.busiest_hour, sizing, sheet.cluster)
+  Estimate { loads, demand, sizing, bill }
+}

@@ -1,0 +1,138 @@
+import ./cluster { Cluster }
+import ./example
+import ./flow { Batch, Feed, Filter, Flow, Keeping, Kind, Portion, Reader }
+import ./profile { Pattern, Profile, max_rate, shape_of }
+
+test "the example comes to the figures that were worked out separately" {
+  estimate = Estimate.of(example.parcel_network())
+  expect estimate.demand.stored == 17_523_432_000_000
+  expect (estimate.demand.busiest_hour, estimate.demand.peak()) == (16, 960_768_000_000)
+  expect estimate.sizing == Sizing { for_disk: 6, for_traffic: 7, working: 7, total: 9 }
+  expect estimate.bill.teams.map(team => team.total()) == [1039_47, 1417_82, 608_42, 836_77]
+  expect estimate.bill.idle().total() == 1857_52
+}
+
+test "the largest sheet on the smallest servers doesn't overflow" {
+  var sheet = Sheet("Huge", "Depots")
+  sheet.cluster = Cluster {
+    monthly_price: 1_000_000,
+    disk_gb: 1,
+    disk_ceiling: 1,
+    mb_per_second: 1,
+    traffic_ceiling: 1,
+    spares: 0,
+  }
+
+  profile = Profile { peak: max_rate, shape: shape_of(:steady) }
+  feed = Feed { message_bytes: 10_000_000, profile, keeping: Keeping { days: 3650, copies: 9 } }
+  for id in 0..500 {
+    sheet.put(Flow { id, name: "Feed", team: 0, kind: :feed(feed) })
+  }
+
+  // Each feed fills 10 billion of these 10 MB disks an hour.
+  expect Estimate.of(sheet).bill.total == i128(10_000_000_000) * 24 * 3650 * 9 * 500 * 1_000_000_00
+}
+
+type Few = Int where 1 <= it <= 5
+
+// The first number of a filter or a reader picks its source.
+type Step =
+  | add_feed(Few, Pattern, Few, Few)
+  | add_filter(Few, Portion, Few?, Few, Few)
+  | add_reader(Few, Few, Batch?)
+
+fn build(steps: [Step]) -> Sheet {
+  var sheet = Sheet("Generated", "Depots")
+  sheet.cluster = Cluster { disk_gb: 1, disk_ceiling: 80, mb_per_second: 1, traffic_ceiling: 1 }
+  for id, step in steps {
+    streams = sheet.flows.filter(flow => flow.is_stream()).map(flow => flow.id)
+    if streams.is_empty() and step is not :add_feed(_, _, _, _) { continue }
+    kind: Kind = match step {
+      :add_feed(bytes, pattern, days, copies) => {
+        profile = Profile { peak: 1_234_567, shape: shape_of(pattern) }
+        :feed(Feed { message_bytes: bytes, profile, keeping: Keeping { days, copies } })
+      }
+      :add_filter(pick, percent_kept, bytes, days, copies) => {
+        source = streams[pick % streams.size]
+        :filter(Filter {
+          source,
+          percent_kept,
+          message_bytes: bytes,
+          keeping: Keeping { days, copies },
+        })
+      }
+      :add_reader(pick, reads, batch) =>
+        :reader(Reader { source: streams[pick % streams.size], reads, batch })
+    }
+
+    sheet.put(Flow { id, name: "Flow", team: 0, kind })
+  }
+
+  sheet
+}
+
+// The plain model asks a stream's source again each time, for the count and size of its messages.
+fn model_messages(sheet: Sheet, id: Int, hour: Int) -> (Int, Int) {
+  flow = sheet.flow(id) else panic("the flow is on the sheet")
+  match flow.kind {
+    :feed(feed) => (feed.profile.rates()[hour], feed.message_bytes)
+    :filter(filter) => {
+      (count, bytes) = model_messages(sheet, filter.source, hour)
+      dropped = count * (10_000 - filter.percent_kept.units) / 10_000
+      (count - dropped, filter.message_bytes else bytes)
+    }
+    :reader(_) => (0, 0)
+  }
+}
+
+fn model_bytes(sheet: Sheet, id: Int, hour: Int) -> Int {
+  (count, bytes) = model_messages(sheet, id, hour)
+  count * bytes
+}
+
+fn model_demand(sheet: Sheet) -> (Int, List<Int>) {
+  var stored = 0, traffic = List.filled(24, 0)
+  for flow in sheet.flows {
+    (days, copies, reads, batch): (Int, Int, Int, Batch?) = match flow.kind {
+      :feed(feed) => (feed.keeping.days, feed.keeping.copies, 0, none)
+      :filter(filter) => (filter.keeping.days, filter.keeping.copies, 1, none)
+      :reader(reader) => (0, 0, reader.reads, reader.batch)
+    }
+
+    var backlog = 0
+    for hour in 0..24 {
+      written = model_bytes(sheet, flow.id, hour) * copies
+      stored += written * days
+      traffic[hour] += written
+      wanted = model_bytes(sheet, flow.source() else continue, hour) * reads
+      if batch is none { traffic[hour] += wanted } else { backlog += wanted }
+    }
+
+    run = batch else continue
+    for step in 0..run.hours {
+      traffic[(run.start + step) % 24] += backlog.ceil_div(run.hours)
+    }
+  }
+
+  (stored, traffic)
+}
+
+test "matches a plain model, which buys one server at a time" (steps: List<Step>) {
+  sheet = build(steps)
+  (stored, traffic) = model_demand(sheet)
+  estimate = Estimate.of(sheet)
+  expect estimate.demand.stored == stored
+  expect estimate.demand.traffic.map(bytes => Int(bytes)) == traffic
+
+  var servers = 0
+  for flow in sheet.flows {
+    if flow.kind is :feed(feed) { servers = max(servers, feed.keeping.copies) }
+    if flow.kind is :filter(filter) { servers = max(servers, filter.keeping.copies) }
+  }
+
+  while stored > servers * 800_000_000 or traffic.any(bytes => bytes > servers * 36_000_000) {
+    servers += 1
+  }
+
+  expect estimate.sizing.total == servers + 2
+}

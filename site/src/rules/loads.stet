@@ -1,0 +1,109 @@
+// Follows each feed's messages through its copies, filters and readers.
+import ./capacity { Load }
+import ./flow { Filter, Flow, Keeping, MessageSize, Portion, Reader }
+import ./profile { Rate, Rates }
+import ./sheet { Sheet }
+import ./units { Bytes, Hour }
+
+// The messages that a stream gets in a day.
+data Volume { messages: Rates, message_bytes: MessageSize }
+
+const silence = Volume { messages: List.filled(24, 0), message_bytes: 1 }
+
+fn Volume.bytes_at(self, hour: Hour) -> Bytes { i128(@messages[hour]) * @message_bytes }
+
+fn Volume.daily_bytes(self) -> Bytes { i128(@messages.sum()) * @message_bytes }
+
+// This rounds up to a whole message, so that a filter is never sized too small.
+fn messages_kept(messages: Rate, percent: Portion) -> Rate {
+  claim result <= messages
+  claim (result - 1) * 100_00 < messages * percent.units <= result * 100_00
+
+  (messages * percent.units).ceil_div(100_00)
+}
+
+fn Volume.filtered(self, filter: Filter) -> Volume {
+  Volume {
+    messages: @messages.map(count => messages_kept(count, filter.percent_kept)),
+    message_bytes: filter.message_bytes else @message_bytes,
+  }
+}
+
+// A stream writes and keeps every copy. `input` is what it has to read in order to do so.
+fn stream_load(team: Size, input: Volume, output: Volume, keeping: Keeping) -> Load {
+  claim result.stored
+    == output.messages.sum() * output.message_bytes * keeping.days * keeping.copies
+  claim every hour in 0..24 {
+    result.traffic[hour]
+      == input.messages[hour] * input.message_bytes
+        + output.messages[hour] * output.message_bytes * keeping.copies
+  }
+
+  Load {
+    team,
+    stored: output.daily_bytes() * keeping.days * keeping.copies,
+    traffic: List.filled_by(
+      24,
+      hour => input.bytes_at(hour) + output.bytes_at(hour) * keeping.copies,
+    ),
+    copies: keeping.copies,
+  }
+}
+
+fn bytes_read(input: Volume, reader: Reader, hour: Hour) -> Bytes {
+  // A batch never falls behind, and reads nothing outside its hours.
+  claim if reader.batch is some(batch) {
+    if batch.runs_at(hour) {
+      result * batch.hours >= input.daily_bytes() * reader.reads
+    } else {
+      result == 0
+    }
+  }
+
+  batch = reader.batch else return input.bytes_at(hour) * reader.reads
+  if not batch.runs_at(hour) { return 0 }
+  (input.daily_bytes() * reader.reads + batch.hours - 1) / batch.hours
+}
+
+fn reader_load(team: Size, input: Volume, reader: Reader) -> Load {
+  traffic = List.filled_by(24, hour => bytes_read(input, reader, hour))
+  Load { team, stored: 0, traffic, copies: 0 }
+}
+
+// Returns a flow's load, and the messages that it offers to others.
+fn pass_through(flow: Flow, input: Volume) -> (Load, Volume) {
+  claim result.0.team == flow.team
+
+  match flow.kind {
+    :feed(feed) => {
+      output = Volume { messages: feed.profile.rates(), message_bytes: feed.message_bytes }
+      (stream_load(flow.team, input, output, feed.keeping), output)
+    }
+    :filter(filter) => {
+      output = input.filtered(filter)
+      (stream_load(flow.team, input, output, filter.keeping), output)
+    }
+    :reader(reader) => (reader_load(flow.team, input, reader), silence)
+  }
+}
+
+// Returns a load for each of the sheet's flows, in the same order.
+pub fn follow(sheet: Sheet) -> List<Load> {
+  claim result.size == sheet.flows.size
+  claim every at, load in result { load.team == sheet.flows[at].team }
+
+  var loads = List<Load>(), outputs = Map<Int, Volume>()
+  for flow in sheet.flows {
+    input = if flow.source() is some(source) {
+      outputs.get(source) else panic("a source comes before whatever reads it")
+    } else {
+      silence
+    }
+
+    (load, output) = pass_through(flow, input)
+    loads.push(load)
+    outputs[flow.id] = output
+  }
+
+  loads
+}
