@@ -3,6 +3,7 @@ import ./bill { Bill, draw_up, is_fair_line }
 import ./capacity { Demand, Load, Sizing, add_up, can_carry, size }
 import ./loads { follow }
 import ./sheet { Sheet }
+import ./units { Bytes, Hour }
 
 // `loads` and the bill's lines are in the order of the sheet's flows.
 pub data Estimate { loads: List<Load>, demand: Demand, sizing: Sizing, bill: Bill }
@@ -42,4 +43,17 @@ pub fn Estimate.of(sheet: Sheet) -> Estimate {
   sizing = size(demand, sheet.cluster)
   bill = draw_up(loads, sheet.teams.size, demand.busiest_hour, sizing, sheet.cluster)
   Estimate { loads, demand, sizing, bill }
+}
+
+pub fn Estimate.stored_by_team(self) -> List<Bytes> { @by_team(load => load.stored) }
+
+pub fn Estimate.traffic_by_team(self, hour: Hour) -> List<Bytes> {
+  @by_team(load => load.traffic[hour])
+}
+
+fn Estimate.by_team(self, amount: fn(Load) -> Bytes) -> List<Bytes> {
+  var sums = List<Bytes>.filled(@bill.teams.size, 0)
+  for load in @loads { sums[load.team] += amount(load) }
+
+  sums
 }

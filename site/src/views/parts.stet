@@ -1,0 +1,21 @@
+// Small pieces that several views share.
+import ../state
+
+// The style sheet has this many colors for teams. After that they repeat.
+const color_count = 8
+
+pub fn color_of(team: Size) -> Int { team % color_count }
+
+pub fn percent_of(part: i128, whole: i128) -> F64 {
+  if whole == 0 { 0.0 } else { (F64(part) / F64(whole) * 10_000.0).round() / 100.0 }
+}
+
+pub view TeamName(team: Size, name: Str) {
+  <span class="team-name team-{color_of(team)}">{name}</span>
+}
+
+pub view Legend() {
+  <p class="legend">
+    for team, name in state.sheet.teams key team { <TeamName team={team} name={name}/> }
+  </p>
+}

@@ -1,0 +1,24 @@
+import test_tabs { css, open_tab }
+
+with test_tabs
+
+test "the first screen sizes the example" {
+  tab = open_tab("/")
+  expect tab.texts(css("#servers, #monthly-cost")) == ["9 servers", "$5,760.00 a month"]
+  expect tab.texts(css("#reason")) == [
+    "The busiest hour sets the count. Traffic at 16:00 needs 7 servers, and disk space needs 6.",
+  ]
+  expect tab.texts(css(".rack-label small"))
+    == ["7 working + 2 spare", "17.5 TB fills 5.85", "267 MB/s fills 6.36"]
+  expect tab.texts(css(".is-limit b")) == ["Busiest hour"]
+  expect (tab.count(css(".unit")), tab.count(css(".unit.spare"))) == (9, 2)
+}
+
+test "the gauges show each team's part of the working servers" {
+  tab = open_tab("/")
+
+  // Depots has 7.128 of 21 TB, and Fleet has 92 of 294 MB/s.
+  expect tab.attribute(css(".gauge:nth-child(4) .team-0"), "style") == "width: 33.94%;"
+  expect tab.attribute(css(".gauge:nth-child(6) .team-1"), "style") == "width: 31.29%;"
+  expect tab.attribute(css(".gauge:nth-child(6)"), "style") == "width: 77.78%;"
+}

@@ -1,0 +1,48 @@
+// How figures are written on the page.
+import ./rules/units { Bytes, Hour, Servers, seconds_per_hour }
+
+pub fn count(number: i128) -> Text {
+  if number < 1000 { "{number}" } else { "{count(number / 1000)},{Int(number % 1000).zero_pad(3)}" }
+}
+
+fn hundredths(number: i128) -> Text { "{count(number / 100)}.{Int(number % 100).zero_pad(2)}" }
+
+pub fn dollars(cents: i128) -> Text {
+  if cents < 0 { "−${hundredths(-cents)}" } else { "${hundredths(cents)}" }
+}
+
+pub fn servers(number: Servers) -> Text {
+  if number == 1 { "1 server" } else { "{count(number)} servers" }
+}
+
+// This rounds up, so that a load that needs a sixth server never reads as 5.00.
+pub fn servers_worth(needed: Bytes, each_offers: Bytes) -> Text {
+  hundredths((needed * 100 + each_offers - 1) / each_offers)
+}
+
+const byte_units: List<Text> = ["B", "kB", "MB", "GB", "TB", "PB", "EB", "ZB", "YB"]
+
+// Gives three significant digits, without any zeros at the end of the fraction.
+fn in_best_unit(byte_count: F64) -> Text {
+  var amount = byte_count, unit = 0
+  while amount >= 999.5 and unit + 1 < byte_units.size {
+    amount /= 1000.0
+    unit += 1
+  }
+
+  scale = if amount >= 100.0 { 1.0 } else if amount >= 10.0 { 10.0 } else { 100.0 }
+  "{(amount * scale).round() / scale} {byte_units[unit]}"
+}
+
+pub fn bytes(byte_count: Bytes) -> Text { in_best_unit(F64(byte_count)) }
+
+pub fn speed(bytes_per_hour: Bytes) -> Text {
+  "{in_best_unit(F64(bytes_per_hour) / F64(seconds_per_hour))}/s"
+}
+
+pub fn clock(hour: Hour) -> Text { "{hour.zero_pad(2)}:00" }
+
+expect dollars(1_234_005_07) == "$1,234,005.07" and dollars(-5) == "−$0.05"
+expect servers_worth(5_000_001, 1_000_000) == "5.01"
+expect bytes(0) == "0 B" and bytes(17_523_432) == "17.5 MB" and bytes(999_600) == "1 MB"
+expect speed(4_500_000_000) == "1.25 MB/s"
