@@ -1,4 +1,5 @@
 import ./state
+import ./views/flow_map { FlowMap }
 import ./views/verdict { Verdict }
 
 view Page() {
@@ -6,6 +7,7 @@ view Page() {
     <header class="top-bar"><h1>{state.sheet.title}</h1></header>
     <main>
       <div class="answers"><Verdict/></div>
+      <FlowMap/>
     </main>
   </div>
 }

@@ -1,4 +1,5 @@
 // How figures are written on the page.
+import ./rules/flow { Keeping, Kind }
 import ./rules/units { Bytes, Hour, Servers, seconds_per_hour }
 
 pub fn count(number: i128) -> Text {
@@ -41,6 +42,23 @@ pub fn speed(bytes_per_hour: Bytes) -> Text {
 }
 
 pub fn clock(hour: Hour) -> Text { "{hour.zero_pad(2)}:00" }
+
+fn kept(keeping: Keeping) -> Text {
+  "{keeping.days.with_noun("day", "days")} × {keeping.copies.with_noun("copy", "copies")}"
+}
+
+// A flow's main settings, in a few words.
+pub fn summary(kind: Kind) -> Text {
+  match kind {
+    :feed(feed) => "{bytes(feed.message_bytes)} each · {kept(feed.keeping)}"
+    :filter(filter) => "Keeps {F64(filter.percent_kept.units) / 100.0}% · {kept(filter.keeping)}"
+    :reader(reader) => {
+      reads = reader.reads.with_noun("read", "reads")
+      batch = reader.batch else return "{reads} · live"
+      "{reads} · {clock(batch.start)} to {clock((batch.start + batch.hours) % 24)}"
+    }
+  }
+}
 
 expect dollars(1_234_005_07) == "$1,234,005.07" and dollars(-5) == "−$0.05"
 expect servers_worth(5_000_001, 1_000_000) == "5.01"

@@ -3,7 +3,14 @@ import ./cluster { Cluster }
 import ./units { Bytes, Hour, Hourly, Servers }
 
 // What one stream or reader asks of the cluster. `team` is its owner's position among the teams.
-pub data Load { team: Size, stored: Bytes, traffic: Hourly, copies: Size }
+pub data Load {
+  team: Size,
+  stored: Bytes,
+  traffic: Hourly,
+  copies: Size,
+  // A day of a stream's messages, before they're copied.
+  daily_bytes: Bytes = 0,
+}
 
 pub data Demand { stored: Bytes, traffic: Hourly, busiest_hour: Hour, most_copies: Size }
 

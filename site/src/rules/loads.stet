@@ -47,6 +47,7 @@ fn stream_load(team: Size, input: Volume, output: Volume, keeping: Keeping) -> L
       hour => input.bytes_at(hour) + output.bytes_at(hour) * keeping.copies,
     ),
     copies: keeping.copies,
+    daily_bytes: output.daily_bytes(),
   }
 }
 

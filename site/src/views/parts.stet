@@ -1,4 +1,6 @@
 // Small pieces that several views share.
+import icons { Icon }
+import ../rules/flow { Kind }
 import ../state
 
 // The style sheet has this many colors for teams. After that they repeat.
@@ -18,4 +20,12 @@ pub view Legend() {
   <p class="legend">
     for team, name in state.sheet.teams key team { <TeamName team={team} name={name}/> }
   </p>
+}
+
+pub view KindIcon(kind: Kind) {
+  match kind {
+    :feed(_) => <Icon name={icons.radio_tower}/>
+    :filter(_) => <Icon name={icons.funnel}/>
+    :reader(_) => <Icon name={icons.eye}/>
+  }
 }

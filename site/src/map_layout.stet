@@ -1,0 +1,45 @@
+// Arranges the flows as trees that grow to the right, with each source level with the middle of
+// those that read it.
+import ./rules/flow { Flow }
+
+// `at` is the flow's position on the sheet. A source's row may lie between two whole rows.
+pub data Place { at: Size, column: Int, row: F64 }
+pub data Link { source: Place, target: Place }
+
+// `places` is in reading order, so each flow comes just before those that depend on it.
+pub data Layout {
+  places: List<Place> = [],
+  links: List<Link> = [],
+  columns: Int = 0,
+  rows: Int = 0,
+}
+
+pub fn Layout.of(flows: [Flow]) -> Layout {
+  var layout = Layout {}
+  for at, flow in flows {
+    if flow.source() is none { _ = layout.add_tree(flows, at, 0) }
+  }
+
+  layout
+}
+
+fn Layout.add_tree(edit self, flows: [Flow], at: Size, column: Int) -> Place {
+  order = @places.size
+  var targets = List<Place>()
+  for other, flow in flows {
+    if flow.source() == flows[at].id { targets.push(@add_tree(flows, other, column + 1)) }
+  }
+
+  var row = F64(@rows)
+  if targets.first() is some(top) and targets.last() is some(bottom) {
+    row = (top.row + bottom.row) / 2.0
+  } else {
+    @rows += 1
+  }
+
+  place = Place { at, column, row }
+  @places.insert(order, place)
+  @links.append(targets.map(target => Link { source: place, target }))
+  @columns = max(@columns, column + 1)
+  place
+}

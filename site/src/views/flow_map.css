@@ -1,0 +1,36 @@
+.map-frame { overflow-x: auto; margin: -4px; padding: 4px; }
+.map { position: relative; }
+.map > svg { position: absolute; width: 100%; height: 100%; }
+
+path { fill: none; stroke: var(--team); vector-effect: non-scaling-stroke; }
+.ribbon { opacity: 0.28; }
+.messages { stroke-width: 3; stroke-linecap: round; stroke-dasharray: 0 12; }
+
+@media (prefers-reduced-motion: no-preference) {
+  .messages { animation: travel 0.9s linear infinite paused; }
+  .map:hover .messages { animation-play-state: running; }
+}
+
+@keyframes travel { to { stroke-dashoffset: -12; } }
+
+.flow-card {
+  position: absolute;
+  translate: 0 -50%;
+  display: grid;
+  grid-template-columns: auto minmax(0, 1fr) auto;
+  align-content: center;
+  align-items: center;
+  gap: 0 0.5rem;
+  height: 58px;
+  padding: 0 0.625rem;
+  border: 1.5px solid color-mix(in srgb, var(--team) 55%, var(--card));
+  border-radius: 9px;
+  background: color-mix(in srgb, var(--team) 8%, var(--card));
+  font-size: 0.8125rem;
+  text-align: start;
+}
+.flow-card :is(b, small) { overflow: hidden; text-overflow: ellipsis; white-space: nowrap; }
+.flow-card b { font-weight: 600; }
+.flow-card small { grid-column: 2 / -1; color: var(--muted-foreground); font-size: 0.75rem; }
+
+.kind { grid-row: span 2; display: grid; place-items: center; width: 1.875rem; height: 1.875rem; border-radius: 7px; color: var(--card); background: var(--team); }

@@ -1,0 +1,69 @@
+// A diagram of the flows, in which messages run from left to right.
+import ../map_layout { Layout, Link, Place }
+import ../state
+import ../words
+import ./parts { KindIcon, color_of }
+
+// Heights are in pixels. Widths are in hundredths of a column, since the map stretches to fit.
+const row_height = 70.0
+const column_width = 100
+const card_width = 82
+const widest_ribbon = 26.0
+
+live layout = Layout.of(state.sheet.flows)
+live map_width = (max(@layout.columns, 3) - 1) * column_width + card_width
+live map_height = F64(@layout.rows) * row_height
+live most_daily_bytes = state.figures.loads.map(load => load.daily_bytes).max() else 0
+
+pub view FlowMap() {
+  <section class="panel" aria-label="Streams and readers">
+    <header>
+      <hgroup>
+        <h2>"Streams and readers"</h2>
+        <p>"A wider ribbon comes from a bigger stream."</p>
+      </hgroup>
+    </header>
+    <div class="map-frame">
+      <div class="map" style.height="{@map_height}px" style.min-width="{@map_width * 5 / 2}px">
+        <svg viewBox="0 0 {@map_width} {@map_height}" preserveAspectRatio="none" aria-hidden="true">
+          for link in @layout.links key link.target.at { <Ribbon link={link}/> }
+        </svg>
+        for place in @layout.places key state.sheet.flows[place.at].id { <Card place={place}/> }
+      </div>
+    </div>
+  </section>
+}
+
+fn curve(link: Link) -> Text {
+  (left, right) =
+    (link.source.column * column_width + card_width, link.target.column * column_width)
+  (start, end) = ((link.source.row + 0.5) * row_height, (link.target.row + 0.5) * row_height)
+  middle = (left + right) / 2
+  "M{left} {start} C{middle} {start} {middle} {end} {right} {end}"
+}
+
+view Ribbon(link: Link) {
+  source = state.figures.loads.get(link.source.at) else return
+  share = F64(source.daily_bytes) / F64(max(@most_daily_bytes, 1))
+
+  <g class="team-{color_of(source.team)}">
+    <path class="ribbon" d={curve(link)} stroke-width={max((share * widest_ribbon).round(), 3.0)}/>
+    <path class="messages" d={curve(link)}/>
+  </g>
+}
+
+view Card(place: Place) {
+  flow = state.sheet.flows.get(place.at) else return
+
+  <div
+    class="flow-card team-{color_of(flow.team)}"
+    style.left="{F64(place.column * column_width * 100) / F64(@map_width)}%"
+    style.width="{F64(card_width * 100) / F64(@map_width)}%"
+    style.top="{(place.row + 0.5) * row_height}px"
+  >
+    <span class="kind"><KindIcon kind={flow.kind}/></span>
+    <b>{flow.name}</b>
+    <span class="charge">{words.dollars(state.figures.bill.lines[place.at].charge.total())}</span>
+    <small>{words.summary(flow.kind)}</small>
+  </div>
+}

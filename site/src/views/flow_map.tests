@@ -1,0 +1,26 @@
+import test_tabs { css, open_tab }
+
+with test_tabs
+
+test "each card has its flow's settings and charge" {
+  tab = open_tab("/")
+  expect tab.texts(css(".flow-card b"))[..5]
+    == ["Parcel scans", "Tracking page", "Late parcels", "Customer texts", "Warehouse load"]
+  expect tab.texts(css(".flow-card small"))[..5] == [
+    "900 B each · 4 days × 3 copies",
+    "3 reads · live",
+    "Keeps 4% · 30 days × 3 copies",
+    "1 read · live",
+    "1 read · 01:00 to 04:00",
+  ]
+  expect tab.texts(css(".flow-card .charge"))[..5]
+    == ["$1,034.60", "$274.28", "$330.49", "$3.65", "$0.00"]
+}
+
+test "a ribbon is as wide as the stream that it comes from" {
+  tab = open_tab("/")
+
+  // Parcel scans get 594 GB a day, and the biggest feed gets 1,143 GB.
+  expect tab.count(css(`.team-0 .ribbon[stroke-width="14"]`)) == 3
+  expect tab.attribute(css(`.ribbon[stroke-width="26"]`), "d") == "M82 385 C91 385 91 385 100 385"
+}
