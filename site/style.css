@@ -33,12 +33,16 @@ body { background: var(--paper); }
 .answers > .verdict { flex: 3 1 28rem; }
 
 .panel { display: flex; flex-direction: column; gap: 0.875rem; min-width: 0; padding: 1.25rem; border: 1px solid var(--border); border-radius: 12px; background: var(--card); overflow-wrap: anywhere; }
+.panel :is(h2, h3, p, dl) { margin: 0; }
 .panel > header { display: flex; flex-wrap: wrap; align-items: start; gap: 0.5rem; }
 .panel > header hgroup { flex: 1 1 16rem; }
 .panel > header h2 { font-size: 1.125rem; }
 
 .legend { display: flex; flex-wrap: wrap; gap: 0.25rem 1rem; font-size: 0.8125rem; color: var(--muted-foreground); }
 .team-name::before { content: ""; display: inline-block; width: 0.7em; height: 0.7em; margin-inline-end: 0.45em; border-radius: 3px; background: var(--team); }
+
+.hour-axis { display: grid; grid-template-columns: repeat(8, 1fr); padding-top: 0.125rem; font-size: 0.75rem; color: var(--muted-foreground); }
+.hour-axis span { display: flex; justify-content: center; width: calc(100% / 3); white-space: nowrap; }
 
 @media (max-width: 40rem) {
   .page > main { padding: 0.625rem; }

@@ -1,4 +1,5 @@
 import ./state
+import ./views/day_chart { DayChart }
 import ./views/flow_map { FlowMap }
 import ./views/verdict { Verdict }
 
@@ -8,6 +9,7 @@ view Page() {
     <main>
       <div class="answers"><Verdict/></div>
       <FlowMap/>
+      <DayChart/>
     </main>
   </div>
 }

@@ -57,3 +57,6 @@ fn Estimate.by_team(self, amount: fn(Load) -> Bytes) -> List<Bytes> {
 
   sums
 }
+
+// What the traffic would be if every flow had its own busiest hour at the same time.
+pub fn Estimate.sum_of_peaks(self) -> Bytes { @loads.sum(load => load.traffic.max() else 0) }

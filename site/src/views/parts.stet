@@ -29,3 +29,9 @@ pub view KindIcon(kind: Kind) {
     :reader(_) => <Icon name={icons.eye}/>
   }
 }
+
+pub view HourAxis() {
+  <div class="hour-axis" aria-hidden="true">
+    for hour in 0..24 by 3 { <span>{hour.zero_pad(2)}</span> }
+  </div>
+}
