@@ -32,7 +32,7 @@ body { background: var(--paper); }
 .answers > * { flex: 1 1 18rem; }
 .answers > .verdict { flex: 3 1 28rem; }
 
-.panel { display: flex; flex-direction: column; gap: 0.875rem; min-width: 0; padding: 1.25rem; border: 1px solid var(--border); border-radius: 12px; background: var(--card); overflow-wrap: anywhere; }
+.panel { --background: var(--card); display: flex; flex-direction: column; gap: 0.875rem; min-width: 0; padding: 1.25rem; border: 1px solid var(--border); border-radius: 12px; background: var(--card); overflow-wrap: anywhere; }
 .panel :is(h2, h3, p, dl) { margin: 0; }
 .panel > header { display: flex; flex-wrap: wrap; align-items: start; gap: 0.5rem; }
 .panel > header hgroup { flex: 1 1 16rem; }
@@ -48,4 +48,12 @@ body { background: var(--paper); }
   .page > main { padding: 0.625rem; }
   .panel { padding: 0.875rem; }
   .top-bar { gap: 0.125rem; padding-inline: 0.625rem; }
+}
+
+@media print {
+  body { background: none; print-color-adjust: exact; }
+  .page, .page > main { display: block; padding: 0; }
+  .top-bar { position: static; padding: 0; color: inherit; background: none; }
+  .panel { padding: 0.75rem 0; border: 0; break-inside: avoid; }
+  .page .screen-only { display: none; }
 }

@@ -1,6 +1,8 @@
 import ./state
 import ./views/day_chart { DayChart }
 import ./views/flow_map { FlowMap }
+import ./views/line_items { LineItems }
+import ./views/team_bill { TeamBill }
 import ./views/verdict { Verdict }
 
 view Page() {
@@ -10,6 +12,8 @@ view Page() {
       <div class="answers"><Verdict/></div>
       <FlowMap/>
       <DayChart/>
+      <TeamBill/>
+      <LineItems/>
     </main>
   </div>
 }

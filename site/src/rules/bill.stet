@@ -11,7 +11,7 @@ pub data Charge { storage: Cents = 0, traffic: Cents = 0 }
 
 pub fn Charge.total(self) -> Cents { @storage + @traffic }
 
-fn Charge.plus(self, other: Charge) -> Charge {
+pub fn Charge.plus(self, other: Charge) -> Charge {
   Charge { storage: @storage + other.storage, traffic: @traffic + other.traffic }
 }
 
@@ -43,14 +43,16 @@ pub type Bill {
     == @total
   claim every team, charge in @teams { charge.storage + charge.traffic == owed_by(team, @lines) }
 
-pub fn Bill.idle(self) -> Charge {
-  claim @teams.sum(team => team.storage)
-      + @teams.sum(team => team.traffic)
-      + result.storage
-      + result.traffic
-    == @total
+pub fn Bill.charged(self) -> Charge {
+  Charge { storage: @teams.sum(team => team.storage), traffic: @teams.sum(team => team.traffic) }
+}
 
-  @spares.plus(@unused)
+pub fn Bill.idle(self) -> Charge { @spares.plus(@unused) }
+
+pub fn Bill.whole(self) -> Charge {
+  claim result.storage + result.traffic == @total
+
+  @charged().plus(@idle())
 }
 
 // What it costs to fill one server's disk, and to take all of one server's traffic.

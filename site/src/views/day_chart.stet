@@ -15,7 +15,7 @@ pub view DayChart() {
   var pointed: Hour? = none
   live shown = @pointed else @demand.busiest_hour
 
-  <section class="panel" aria-label="Traffic by the hour">
+  <section class="panel screen-only" aria-label="Traffic by the hour">
     <header>
       <hgroup>
         <h2>"Traffic by the hour"</h2>

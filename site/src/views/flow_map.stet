@@ -16,7 +16,7 @@ live map_height = F64(@layout.rows) * row_height
 live most_daily_bytes = state.figures.loads.map(load => load.daily_bytes).max() else 0
 
 pub view FlowMap() {
-  <section class="panel" aria-label="Streams and readers">
+  <section class="panel screen-only" aria-label="Streams and readers">
     <header>
       <hgroup>
         <h2>"Streams and readers"</h2>

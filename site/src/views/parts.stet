@@ -8,8 +8,10 @@ const color_count = 8
 
 pub fn color_of(team: Size) -> Int { team % color_count }
 
-pub fn percent_of(part: i128, whole: i128) -> F64 {
-  if whole == 0 { 0.0 } else { (F64(part) / F64(whole) * 10_000.0).round() / 100.0 }
+pub fn percent_of(part: i128, whole: i128, places: Size = 2) -> F64 {
+  if whole == 0 { return 0.0 }
+  steps = F64(10.pow(places))
+  (F64(part) / F64(whole) * 100.0 * steps).round() / steps
 }
 
 pub view TeamName(team: Size, name: Str) {

@@ -1,0 +1,75 @@
+// What each stream and reader uses, and what it's charged for that.
+import fields
+import extra/data_table { column }
+import ../rules/sheet { max_flows }
+import ../state
+import ../words
+import ./parts { TeamName }
+
+// The floats are only for sorting. The cells show the exact figures of the flow at position `at`.
+data Item { at: Size, name: Text, team: Text, stored: F64, traffic: F64, charge: F64 }
+
+Item is fields.Fields
+
+fn item(at: Size) -> Item {
+  (flow, load) = (state.sheet.flows[at], state.figures.loads[at])
+  Item {
+    at,
+    name: flow.name,
+    team: state.sheet.teams[flow.team],
+    stored: F64(load.stored),
+    traffic: F64(load.traffic[state.figures.demand.busiest_hour]),
+    charge: F64(state.figures.bill.lines[at].charge.total()),
+  }
+}
+
+pub view LineItems() {
+  // All the rows are on one page, so that a printout has them all.
+  var query = data_table.Query { page_size: max_flows }
+  live columns = [
+    column("name", "Stream or reader"),
+    column("team", "Team"),
+    column("stored", "Stored"),
+    column("traffic", "Traffic at {words.clock(state.figures.demand.busiest_hour)}"),
+    column("charge", "A month", cell_class: "card-top"),
+  ]
+  live items = List.filled_by(state.sheet.flows.size, at => item(at))
+  live table = data_table.table(
+    @items,
+    row => "{row.at}",
+    @columns,
+    @query,
+    default_sort: "-charge",
+    on.query: @query = value,
+  )
+
+  <section id="line-items" class="panel" aria-label="Line items">
+    <header>
+      <hgroup>
+        <h2>"Line items"</h2>
+        <p>
+          "Storage and traffic include every copy, and a filter reads all of its source. Fractions of a cent count as unused room."
+        </p>
+      </hgroup>
+    </header>
+    <data_table.Table
+      table={@table}
+      label="Charges by stream and reader"
+      empty="Nothing is charged to a team yet."
+    >
+      view cell(row, field) { <Cell row={row} field={field}/> }
+    </data_table.Table>
+  </section>
+}
+
+view Cell(row: Item, field: Str) {
+  load = state.figures.loads.get(row.at) else return
+
+  match field {
+    "name" => "{row.name}"
+    "team" => <TeamName team={load.team} name={row.team}/>
+    "stored" => "{words.bytes(load.stored)}"
+    "traffic" => "{words.speed(load.traffic[state.figures.demand.busiest_hour])}"
+    else => "{words.dollars(state.figures.bill.lines[row.at].charge.total())}"
+  }
+}

@@ -1,0 +1,8 @@
+.idle { --team: repeating-linear-gradient(135deg, var(--input) 0 1.5px, var(--secondary) 1.5px 4px); }
+
+.share { display: grid; grid-template-columns: 3.25rem minmax(4rem, 1fr); align-items: center; gap: 0.625rem; width: 20vw; }
+.share > span:first-child { color: var(--muted-foreground); text-align: right; }
+.share i { display: block; height: 0.625rem; border-radius: 3px; background: var(--team); }
+
+#bill :global(tr:has(.subtotal)) { --row-background: var(--muted); font-weight: 600; }
+#bill :global(tr:has(.grand-total)) { --row-background: var(--selected); font-size: 1rem; font-weight: 700; }

@@ -1,0 +1,73 @@
+// The monthly bill by team, with idle capacity shown apart.
+import icons { Icon }
+import extra/data_table { column }
+import ../state
+import ../statement { Entry }
+import ../words
+import ./parts { TeamName, color_of, percent_of }
+
+pub view TeamBill() {
+  live columns = [
+    column("name", "Charged to", sortable: false),
+    column("share", "Share of the bill", cell_class: "wide-only", has_data: false),
+    column("storage", "Storage", numeric: true, has_data: false),
+    column("traffic", "Traffic", numeric: true, has_data: false),
+    column("total", "A month", numeric: true, cell_class: "card-top", has_data: false),
+  ]
+  live entries = statement.entries(state.sheet.teams, state.figures.bill)
+  live one_page = data_table.Query { page_size: @entries.size }
+  live table = data_table.table(@entries, entry => entry.id(), @columns, @one_page)
+
+  <section id="bill" class="panel" aria-label="Monthly bill">
+    <header>
+      <hgroup>
+        <h2>"Monthly bill"</h2>
+        <p id="rates">{describe_rates()}</p>
+      </hgroup>
+      <button class="screen-only" on.click={Window.print()}>
+        <Icon name={icons.printer}/>"Print"
+      </button>
+    </header>
+    <data_table.Table table={@table} label="Charges by team">
+      view cell(entry, field) { <Cell entry={entry} field={field}/> }
+    </data_table.Table>
+  </section>
+}
+
+fn describe_rates() -> Text {
+  (cluster, per_server) = (state.sheet.cluster, state.figures.bill.per_server)
+  disk =
+    "{words.dollars(per_server.storage)} for the {words.bytes(cluster.usable_disk())} it may hold"
+  traffic = "{words.dollars(per_server.traffic)} for the {words.speed(cluster.usable_traffic())} it may carry"
+  hour = words.clock(state.figures.demand.busiest_hour)
+  "A server costs {disk}, and {traffic}. Teams pay for what they store, and for their traffic at {hour}."
+}
+
+view Cell(entry: Entry, field: Str) {
+  match field {
+    "name" => match entry.role {
+      :team(team) => <TeamName team={team} name={entry.name}/>
+      :idle => <span class="team-name idle">{entry.name}</span>
+      :subtotal => <span class="subtotal">{entry.name}</span>
+      :total => <span class="grand-total">{entry.name}</span>
+    }
+    "share" => <Share entry={entry}/>
+    "storage" => "{words.dollars(entry.charge.storage)}"
+    "traffic" => "{words.dollars(entry.charge.traffic)}"
+    else => <span class="amount">{words.dollars(entry.charge.total())}</span>
+  }
+}
+
+view Share(entry: Entry) {
+  percent = percent_of(entry.charge.total(), state.figures.bill.total, places: 1)
+
+  <span class="share">
+    <span>"{percent.to_fixed(1)}%"</span>
+    <span>
+      if entry.role is :team(team) {
+        <i class="team-{color_of(team)}" style.width="{percent}%"></i>
+      }
+      if entry.role is :idle { <i class="idle" style.width="{percent}%"></i> }
+    </span>
+  </span>
+}
