@@ -26,7 +26,6 @@ body { background: var(--paper); }
 .page { display: grid; grid-template-columns: minmax(0, 1fr) auto; align-items: start; }
 .page > main { display: grid; grid-template-columns: minmax(0, 1fr); gap: 1rem; width: 100%; max-width: 84rem; margin-inline: auto; padding: 1.25rem; }
 
-.top-bar { grid-column: 1 / -1; position: sticky; top: 0; z-index: 5; display: flex; align-items: center; gap: 0.5rem; height: var(--bar-height); padding-inline: 1.25rem; color: #fff; background: #1f2d38; }
 
 .answers { display: flex; flex-wrap: wrap; gap: 1rem; }
 .answers > * { flex: 1 1 18rem; }
@@ -44,16 +43,38 @@ body { background: var(--paper); }
 .hour-axis { display: grid; grid-template-columns: repeat(8, 1fr); padding-top: 0.125rem; font-size: 0.75rem; color: var(--muted-foreground); }
 .hour-axis span { display: flex; justify-content: center; width: calc(100% / 3); white-space: nowrap; }
 
+.side-panel { position: sticky; top: var(--bar-height); width: 22.5rem; height: calc(100dvh - var(--bar-height)); padding: 1rem 1.25rem 1.5rem; overflow-y: auto; border-left: 1px solid var(--border); background: var(--card); overflow-wrap: anywhere; }
+
+/* Labeled fields go two to a row, and anything else takes a row of its own. */
+.fields { display: grid; grid-template-columns: repeat(2, minmax(0, 1fr)); align-items: end; gap: 0.625rem 0.75rem; }
+.fields > * { min-width: 0; margin: 0; }
+.fields > :not(label), .fields > .full { grid-column: 1 / -1; }
+.fields > h3 { margin-top: 0.375rem; padding-top: 0.875rem; border-top: 1px solid var(--border); font-size: 0.9375rem; }
+.fields > small { color: var(--muted-foreground); }
+.fields .input { min-width: 0; white-space: nowrap; }
+.fields .input input { width: 100%; min-width: 0; }
+.fields .input::after { content: attr(data-unit); padding-inline-end: 0.375rem; color: var(--muted-foreground); font-weight: 400; }
+.fields output { padding-block: 0.4rem; font-weight: 400; }
+.fields .input:has(:invalid) { outline: 2px solid var(--destructive); }
+
+.toasts { --toasts-inset: auto auto 1rem 1rem; }
+
+@media screen {
+  .print-only { display: none; }
+}
+
+@media (max-width: 60rem) {
+  .side-panel { grid-column: 1 / -1; position: static; width: auto; height: auto; border-top: 1px solid var(--border); border-left: 0; }
+}
+
 @media (max-width: 40rem) {
   .page > main { padding: 0.625rem; }
   .panel { padding: 0.875rem; }
-  .top-bar { gap: 0.125rem; padding-inline: 0.625rem; }
 }
 
 @media print {
   body { background: none; print-color-adjust: exact; }
   .page, .page > main { display: block; padding: 0; }
-  .top-bar { position: static; padding: 0; color: inherit; background: none; }
   .panel { padding: 0.75rem 0; border: 0; break-inside: avoid; }
   .page .screen-only { display: none; }
 }

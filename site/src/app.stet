@@ -1,19 +1,51 @@
+import widgets/shortcuts { Command }
+import widgets/toasts
+import widgets/tooltips
 import ./state
 import ./views/day_chart { DayChart }
 import ./views/flow_map { FlowMap }
 import ./views/line_items { LineItems }
+import ./views/side_panel { SidePanel }
 import ./views/team_bill { TeamBill }
+import ./views/top_bar { TopBar }
 import ./views/verdict { Verdict }
 
+type Shortcut = undo | redo
+
+const commands = [
+  Command { id: Shortcut.undo, label: "Undo", keys: "mod+z" },
+  Command { id: Shortcut.redo, label: "Redo", keys: "mod+shift+z" },
+]
+
+fn run(shortcut: Shortcut) {
+  match shortcut {
+    :undo => state.undo()
+    :redo => state.redo()
+  }
+}
+
 view Page() {
-  <div class="page">
-    <header class="top-bar"><h1>{state.sheet.title}</h1></header>
+  var listener = shortcuts.Listener()
+
+  <div
+    class="page"
+    on.keydown={if @listener.press(event, commands) is some(shortcut) { run(shortcut) }}
+  >
+    <TopBar/>
     <main>
+      if state.is_save_unreadable {
+        <p class="alert warning" role="alert">
+          "The sheet saved in this browser couldn't be read, so this is the example."
+        </p>
+      }
       <div class="answers"><Verdict/></div>
       <FlowMap/>
       <DayChart/>
       <TeamBill/>
       <LineItems/>
     </main>
+    <SidePanel/>
+    <toasts.ToastList/>
+    <tooltips.Tooltips/>
   </div>
 }

@@ -1,5 +1,6 @@
 // How figures are written on the page.
 import ./rules/flow { Keeping, Kind }
+import ./rules/sheet { Refusal, max_flows }
 import ./rules/units { Bytes, Hour, Servers, seconds_per_hour }
 
 pub fn count(number: i128) -> Text {
@@ -57,6 +58,17 @@ pub fn summary(kind: Kind) -> Text {
       batch = reader.batch else return "{reads} · live"
       "{reads} · {clock(batch.start)} to {clock((batch.start + batch.hours) % 24)}"
     }
+  }
+}
+
+pub fn refusal(reason: Refusal) -> Text {
+  match reason {
+    :full => "A sheet holds up to {max_flows} streams and readers."
+    :no_such_source => "That stream can't be read from here."
+    :no_such_team => "That team is no longer on the sheet."
+    :name_taken => "There's already a team with that name."
+    :team_in_use => "Give this team's streams and readers to another team first."
+    :last_team => "A sheet needs at least one team."
   }
 }
 

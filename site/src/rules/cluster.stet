@@ -2,12 +2,16 @@
 import json { Json }
 import ./units { Bytes, Cents, gigabyte, megabyte, seconds_per_hour }
 
+pub const max_price: Usd = 1_000_000
+pub const max_rating = 10_000_000
+pub const max_spares = 1000
+
 pub type Usd = Decimal(2)
-pub type Price = Usd where 0 <= it <= 1_000_000, "Enter a price from 0 to 1,000,000."
-pub type Rating = Int where 1 <= it <= 10_000_000, "Enter a whole number from 1 to 10,000,000."
-pub type Ceiling = Int where 1 <= it <= 100, "Enter a percentage from 1 to 100."
-pub type Percent = Int where 0 <= it <= 100, "Enter a percentage from 0 to 100."
-pub type Spares = Int where 0 <= it <= 1000, "Enter from 0 to 1,000 spares."
+pub type Price = Usd where 0 <= it <= max_price
+pub type Rating = Int where 1 <= it <= max_rating
+pub type Ceiling = Int where 1 <= it <= 100
+pub type Percent = Int where 0 <= it <= 100
+pub type Spares = Int where 0 <= it <= max_spares
 
 pub data Cluster {
   monthly_price: Price = 640,

@@ -4,14 +4,20 @@ import json { Json }
 import ./profile { Profile }
 import ./units { Hour }
 
-pub type Name = Text where 1 <= it.char_count() <= 60, "Enter a name of up to 60 characters."
-pub type MessageSize = Int where 1 <= it <= 10_000_000, "Enter from 1 to 10,000,000 bytes."
-pub type Days = Int where 1 <= it <= 3650, "Enter from 1 to 3,650 days."
-pub type Copies = Int where 1 <= it <= 9, "Enter from 1 to 9 copies."
+pub const max_name_length = 60
+pub const max_message_bytes = 10_000_000
+pub const max_days = 3650
+pub const max_copies = 9
+pub const max_reads = 1000
+
+pub type Name = Text where 1 <= it.char_count() <= max_name_length
+pub type MessageSize = Int where 1 <= it <= max_message_bytes
+pub type Days = Int where 1 <= it <= max_days
+pub type Copies = Int where 1 <= it <= max_copies
 pub type Hundredths = Decimal(2)
-pub type Portion = Hundredths where 0 <= it <= 100, "Enter a percentage from 0 to 100."
-pub type Reads = Int where 1 <= it <= 1000, "Enter from 1 to 1,000 reads."
-pub type BatchHours = Int where 1 <= it <= 24, "Enter from 1 to 24 hours."
+pub type Portion = Hundredths where 0 <= it <= 100
+pub type Reads = Int where 1 <= it <= max_reads
+pub type BatchHours = Int where 1 <= it <= 24
 
 pub data Keeping { days: Days = 7, copies: Copies = 3 }
 

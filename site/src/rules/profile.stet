@@ -4,7 +4,7 @@ import ./units { Hour }
 
 pub const max_rate = 10_000_000_000
 
-pub type Rate = Int where 0 <= it <= max_rate, "Enter a whole number of messages, up to 10 billion."
+pub type Rate = Int where 0 <= it <= max_rate
 pub type Rates = List<Rate> where it.size == 24, "must have a rate for each of the 24 hours"
 
 // The shape is kept apart from the peak, so that it survives a peak of 1 or 0.

@@ -1,0 +1,56 @@
+import test_tabs { css, open_tab }
+import ./steps { enter, example_total, text_of, total }
+
+with test_tabs
+
+test "changes outlast a reload" {
+  tab = open_tab("/")
+  enter(tab, "Sheet title", "  Next year ")
+  enter(tab, "Spare servers", "3")
+  tab.reload()
+  expect (tab.value("Sheet title"), total(tab)) == ("Next year", "10 servers · $6,400.00")
+}
+
+test "a blank title is turned down" {
+  tab = open_tab("/")
+  enter(tab, "Sheet title", "  ")
+  expect tab.value("Sheet title") == "Parcel network"
+  expect tab.is_visible("A name needs from 1 to 60 characters.")
+}
+
+test "changes are undone and redone, by the buttons or the keys" {
+  tab = open_tab("/")
+  enter(tab, "Spare servers", "3")
+  enter(tab, "Spare servers", "4")
+  tab.click("Undo")
+  expect tab.value("Spare servers") == "3"
+  tab.press("ctrl+z")
+  expect total(tab) == example_total and tab.is_disabled("Undo")
+  tab.click("Redo")
+  tab.press("ctrl+shift+z")
+  expect tab.value("Spare servers") == "4"
+}
+
+test "two tabs share a sheet, and neither can undo the other's work" {
+  (first, second) = (open_tab("/"), open_tab("/"))
+  enter(first, "Spare servers", "3")
+  enter(second, "Price of a server $/month", "100")
+  expect total(first) == "10 servers · $1,000.00" and total(second) == total(first)
+  expect first.is_disabled("Undo")
+}
+
+test "a damaged save is reported" {
+  tab = open_tab("/")
+  tab.store(:local, "sheet", "nonsense")
+  tab.reload()
+  expect text_of(tab, "main > .alert").contains("couldn't be read")
+  expect total(tab) == example_total
+}
+
+test "the page still works when the browser can't save" {
+  tab = open_tab("/")
+  tab.set_storage_full(true)
+  enter(tab, "Spare servers", "3")
+  enter(tab, "Price of a server $/month", "100")
+  expect total(tab) == "10 servers · $1,000.00"
+}

@@ -1,0 +1,22 @@
+// Reads a whole number as a person types it, such as 72000000, 72,000,000, 72m or 1.5k.
+
+type Thousandths = Decimal(3)
+
+pub fn parse(typed: Str) -> Int? {
+  text = typed.trim().lower_ascii()
+  if text.strip_suffix("k") is some(amount) { return scaled(amount, 1000) }
+  if text.strip_suffix("m") is some(amount) { return scaled(amount, 1_000_000) }
+
+  // A comma has to set off thousands, so that a decimal comma, as in 1,5, isn't read as 15.
+  groups = text.split(',').list()
+  if groups[1..].any(group => group.size != 3) { return none }
+  groups.join("").to_int()
+}
+
+fn scaled(amount: Str, unit: Int) -> Int? {
+  (try Thousandths.read(amount.trim())).units.checked_mul(unit / 1000)
+}
+
+expect parse(each("72000000", " 72,000,000 ", "72m", "72 M", "72000k")) == 72_000_000
+expect parse("1.5k") == 1500
+expect parse(each("", "k", "1,5", "1.5", "1.000", "many", "9999999999999999m")) is none

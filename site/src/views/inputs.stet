@@ -1,0 +1,49 @@
+// Fields that take effect at Enter or when they're left, so that half a number is never saved.
+import unicode
+import widgets/toasts
+import ../rules/flow { Name, max_name_length }
+import ../typed_count
+import ../words
+
+pub view Field(label: Str, unit: Str = "", children: view()) {
+  <label>
+    {label}
+    <span class="input" data-unit={unit}>children()</span>
+  </label>
+}
+
+pub view CountField(
+  label: Str,
+  count: Int,
+  least: Int = 1,
+  most: Int,
+  unit: Str = "",
+  on.enter: Int,
+) {
+  fn enter(typed: Str) {
+    if typed_count.parse(typed) is some(number) and least <= number <= most {
+      on.enter(number)
+    } else {
+      toasts.show(
+        "“{label}” needs a whole number from {least} to {words.count(most)}.",
+        kind: :warning,
+      )
+    }
+  }
+
+  <Field label={label} unit={unit}>
+    <input inputmode="numeric" value={words.count(count)} on.change={enter(value)}/>
+  </Field>
+}
+
+pub view NameInput(text: Str, on.rename: Name, ...input) {
+  fn rename(typed: Str) {
+    name = Name.of(unicode.trim(typed)) else return toasts.show(
+      "A name needs from 1 to {max_name_length} characters.",
+      kind: :warning,
+    )
+    on.rename(name)
+  }
+
+  <input maxlength={max_name_length} value={text} on.change={rename(value)} .../>
+}
