@@ -39,6 +39,7 @@ body { background: var(--paper); }
 
 .legend { display: flex; flex-wrap: wrap; gap: 0.25rem 1rem; font-size: 0.8125rem; color: var(--muted-foreground); }
 .team-name::before { content: ""; display: inline-block; width: 0.7em; height: 0.7em; margin-inline-end: 0.45em; border-radius: 3px; background: var(--team); }
+.kind-icon { grid-row: span 2; display: grid; place-items: center; width: 1.875rem; height: 1.875rem; border-radius: 7px; color: var(--card); background: var(--team); }
 
 .hour-axis { display: grid; grid-template-columns: repeat(8, 1fr); padding-top: 0.125rem; font-size: 0.75rem; color: var(--muted-foreground); }
 .hour-axis span { display: flex; justify-content: center; width: calc(100% / 3); white-space: nowrap; }
@@ -63,8 +64,10 @@ body { background: var(--paper); }
   .print-only { display: none; }
 }
 
-@media (max-width: 60rem) {
+@media screen and (max-width: 60rem) {
   .side-panel { grid-column: 1 / -1; position: static; width: auto; height: auto; border-top: 1px solid var(--border); border-left: 0; }
+  .side-panel.editing { position: fixed; inset: auto 0 0; z-index: 4; height: 58dvh; border-radius: 14px 14px 0 0; box-shadow: 0 -6px 30px #0004; }
+  .page:has(.editing) { padding-bottom: 58dvh; }
 }
 
 @media (max-width: 40rem) {

@@ -1,6 +1,7 @@
 import widgets/shortcuts { Command }
 import widgets/toasts
 import widgets/tooltips
+import ./selection
 import ./state
 import ./views/day_chart { DayChart }
 import ./views/flow_map { FlowMap }
@@ -10,17 +11,19 @@ import ./views/team_bill { TeamBill }
 import ./views/top_bar { TopBar }
 import ./views/verdict { Verdict }
 
-type Shortcut = undo | redo
+type Shortcut = undo | redo | close_editor
 
 const commands = [
   Command { id: Shortcut.undo, label: "Undo", keys: "mod+z" },
   Command { id: Shortcut.redo, label: "Redo", keys: "mod+shift+z" },
+  Command { id: Shortcut.close_editor, label: "Close the editor", keys: "escape" },
 ]
 
 fn run(shortcut: Shortcut) {
   match shortcut {
     :undo => state.undo()
     :redo => state.redo()
+    :close_editor => selection.close()
   }
 }
 

@@ -48,6 +48,14 @@ fn kept(keeping: Keeping) -> Text {
   "{keeping.days.with_noun("day", "days")} × {keeping.copies.with_noun("copy", "copies")}"
 }
 
+pub fn kind_name(kind: Kind) -> Text {
+  match kind {
+    :feed(_) => "Feed"
+    :filter(_) => "Filtered stream"
+    :reader(_) => "Reader"
+  }
+}
+
 // A flow's main settings, in a few words.
 pub fn summary(kind: Kind) -> Text {
   match kind {

@@ -1,7 +1,7 @@
 // The settings for the servers, and for how their price is shared out.
 import ../rules/cluster { max_price, max_rating, max_spares }
 import ../state { change }
-import ./inputs { CountField, Field }
+import ./inputs { CountField, Field, Switch }
 
 pub view ClusterForm() {
   cluster = state.sheet.cluster
@@ -67,15 +67,11 @@ pub view ClusterForm() {
       on.enter={change(it => it.cluster.disk_price_percent = value)}
     />
     <label>"Traffic's part" <output>"{100 - cluster.disk_price_percent}%"</output></label>
-    <label class="full">
-      <input
-        type="checkbox"
-        role="switch"
-        checked={cluster.charges_only_the_limit}
-        on.change={change(it => it.cluster.charges_only_the_limit = checked)}
-      />
-      "Charge only for what sets the count"
-    </label>
+    <Switch
+      label="Charge only for what sets the count"
+      is_on={cluster.charges_only_the_limit}
+      on.flip={change(it => it.cluster.charges_only_the_limit = value)}
+    />
     <small>
       "With this on, whichever of disk and traffic sets the count bears the whole price. If both do, or neither, the split above applies."
     </small>

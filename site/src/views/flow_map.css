@@ -33,4 +33,5 @@ path { fill: none; stroke: var(--team); vector-effect: non-scaling-stroke; }
 .flow-card b { font-weight: 600; }
 .flow-card small { grid-column: 2 / -1; color: var(--muted-foreground); font-size: 0.75rem; }
 
-.kind { grid-row: span 2; display: grid; place-items: center; width: 1.875rem; height: 1.875rem; border-radius: 7px; color: var(--card); background: var(--team); }
+.flow-card:hover { border-color: var(--team); }
+.flow-card[aria-current="true"] { border-color: var(--team); box-shadow: 0 0 0 3px color-mix(in srgb, var(--team) 45%, transparent); }

@@ -1,5 +1,7 @@
 // A diagram of the flows, in which messages run from left to right.
+import icons { Icon }
 import ../map_layout { Layout, Link, Place }
+import ../selection
 import ../state
 import ../words
 import ./parts { KindIcon, color_of }
@@ -20,18 +22,31 @@ pub view FlowMap() {
     <header>
       <hgroup>
         <h2>"Streams and readers"</h2>
-        <p>"A wider ribbon comes from a bigger stream."</p>
+        <p>
+          "Pick one to edit it, or to add a filter or a reader. A wider ribbon comes from a bigger stream."
+        </p>
       </hgroup>
+      <button on.click={selection.add_feed()}><Icon name={icons.plus}/>"Add a feed"</button>
     </header>
-    <div class="map-frame">
-      <div class="map" style.height="{@map_height}px" style.min-width="{@map_width * 5 / 2}px">
-        <svg viewBox="0 0 {@map_width} {@map_height}" preserveAspectRatio="none" aria-hidden="true">
-          for link in @layout.links key link.target.at { <Ribbon link={link}/> }
-        </svg>
-        for place in @layout.places key state.sheet.flows[place.at].id { <Card place={place}/> }
-      </div>
-    </div>
+    if state.sheet.flows.is_empty() {
+      <p class="empty">
+        "Start with a feed, such as parcel scans. Then add the filters and readers that depend on it."
+      </p>
+    } else {
+      <Diagram/>
+    }
   </section>
+}
+
+view Diagram() {
+  <div class="map-frame">
+    <div class="map" style.height="{@map_height}px" style.min-width="{@map_width * 5 / 2}px">
+      <svg viewBox="0 0 {@map_width} {@map_height}" preserveAspectRatio="none" aria-hidden="true">
+        for link in @layout.links key link.target.at { <Ribbon link={link}/> }
+      </svg>
+      for place in @layout.places key state.sheet.flows[place.at].id { <Card place={place}/> }
+    </div>
+  </div>
 }
 
 fn curve(link: Link) -> Text {
@@ -55,15 +70,19 @@ view Ribbon(link: Link) {
 view Card(place: Place) {
   flow = state.sheet.flows.get(place.at) else return
 
-  <div
-    class="flow-card team-{color_of(flow.team)}"
+  <button
+    id="flow-{flow.id}"
+    class="plain flow-card team-{color_of(flow.team)}"
+    aria-current={selection.position == place.at}
+    data-tip="{flow.name} · {state.sheet.teams[flow.team]}"
+    on.click={selection.select(flow.id)}
     style.left="{F64(place.column * column_width * 100) / F64(@map_width)}%"
     style.width="{F64(card_width * 100) / F64(@map_width)}%"
     style.top="{(place.row + 0.5) * row_height}px"
   >
-    <span class="kind"><KindIcon kind={flow.kind}/></span>
+    <KindIcon kind={flow.kind}/>
     <b>{flow.name}</b>
     <span class="charge">{words.dollars(state.figures.bill.lines[place.at].charge.total())}</span>
     <small>{words.summary(flow.kind)}</small>
-  </div>
+  </button>
 }

@@ -47,3 +47,10 @@ pub view NameInput(text: Str, on.rename: Name, ...input) {
 
   <input maxlength={max_name_length} value={text} on.change={rename(value)} .../>
 }
+
+pub view Switch(label: Str, is_on: Bool, on.flip: Bool) {
+  <label class="full">
+    <input type="checkbox" role="switch" checked={is_on} on.change={on.flip(checked)}/>
+    {label}
+  </label>
+}

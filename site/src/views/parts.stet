@@ -25,11 +25,13 @@ pub view Legend() {
 }
 
 pub view KindIcon(kind: Kind) {
-  match kind {
-    :feed(_) => <Icon name={icons.radio_tower}/>
-    :filter(_) => <Icon name={icons.funnel}/>
-    :reader(_) => <Icon name={icons.eye}/>
-  }
+  <span class="kind-icon">
+    match kind {
+      :feed(_) => <Icon name={icons.radio_tower}/>
+      :filter(_) => <Icon name={icons.funnel}/>
+      :reader(_) => <Icon name={icons.eye}/>
+    }
+  </span>
 }
 
 pub view HourAxis() {

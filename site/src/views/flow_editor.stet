@@ -1,0 +1,62 @@
+// Edits the selected flow. Each change takes effect at once.
+import icons { Icon }
+import ../rules/flow { Flow }
+import ../selection { update }
+import ../state
+import ../words
+import ./inputs { NameInput }
+import ./kind_fields { KindFields }
+import ./parts { KindIcon, color_of }
+
+pub view FlowEditor(flow: Flow, at: Size) {
+  <div id="editor" class="fields team-{color_of(flow.team)}" tabindex="-1">
+    <header>
+      <KindIcon kind={flow.kind}/>
+      <h2>{words.kind_name(flow.kind)}</h2>
+      <button class="ghost small" on.click={selection.remove(flow)}>
+        <Icon name={icons.trash_2}/>"Remove"
+      </button>
+      <button class="small" on.click={selection.close()}>"Done"</button>
+    </header>
+    <Usage at={at} is_stream={flow.is_stream()}/>
+    <label>
+      "Name"
+      <NameInput id="flow-name" text={flow.name} on.rename={update(Flow { ..flow, name: value })}/>
+    </label>
+    <label>
+      "Team"
+      <select value={flow.team} on.change={update(Flow { ..flow, team: value })}>
+        for team, name in state.sheet.teams key team { <option value={team}>{name}</option> }
+      </select>
+    </label>
+    <KindFields flow={flow}/>
+    if flow.is_stream() {
+      <h3>"What depends on it"</h3>
+      <div class="row">
+        <button on.click={selection.add_filter(flow)}>
+          <Icon name={icons.funnel}/>"Add a filter"
+        </button>
+        <button on.click={selection.add_reader(flow)}>
+          <Icon name={icons.eye}/>"Add a reader"
+        </button>
+      </div>
+    }
+  </div>
+}
+
+view Usage(at: Size, is_stream: Bool) {
+  load = state.figures.loads.get(at) else return
+  hour = state.figures.demand.busiest_hour
+  charge = state.figures.bill.lines[at].charge
+
+  <dl class="usage">
+    if is_stream {
+      <dt>"Stores {words.bytes(load.stored)}, from {words.bytes(load.daily_bytes)} a day"</dt>
+      <dd>{words.dollars(charge.storage)}</dd>
+    }
+    <dt>"Moves {words.speed(load.traffic[hour])} at {words.clock(hour)}"</dt>
+    <dd>{words.dollars(charge.traffic)}</dd>
+    <dt>"A month"</dt>
+    <dd>{words.dollars(charge.total())}</dd>
+  </dl>
+}
