@@ -24,7 +24,7 @@ pub view FlowEditor(flow: Flow, at: Size) {
       <NameInput id="flow-name" text={flow.name} on.rename={update(Flow { ..flow, name: value })}/>
     </label>
     <label>
-      "Team"
+      "Billed to"
       <select value={flow.team} on.change={update(Flow { ..flow, team: value })}>
         for team, name in state.sheet.teams key team { <option value={team}>{name}</option> }
       </select>

@@ -8,7 +8,7 @@ test "a feed is added, then a filter of it, then a reader of that" {
   tab.click("Add a feed")
   expect tab.is_focused("Name")
   enter(tab, "Name", "Van pings")
-  tab.type(css("#editor select"), "Fleet")
+  tab.type("Billed to", "Fleet")
   enter(tab, "Message size bytes", "1k")
   enter(tab, "Messages at its peak /h", "18m")
   enter(tab, "Days kept", "10")

@@ -8,6 +8,7 @@ import ../selection
 import ../state
 import ../words
 import ./inputs { CountField, Field, Switch }
+import ./profile_editor { ProfileEditor }
 
 const first_batch = Batch { start: 1, hours: 4 }
 const first_message_bytes = 200
@@ -65,6 +66,7 @@ view FeedFields(feed: Feed, on.edit: Feed) {
     on.enter={on.edit(Feed { ..feed, profile: Profile { ..feed.profile, peak: value } })}
   />
   <KeepingFields keeping={feed.keeping} on.edit={on.edit(Feed { ..feed, keeping: value })}/>
+  <ProfileEditor profile={feed.profile} on.edit={on.edit(Feed { ..feed, profile: value })}/>
 }
 
 view FilterFields(filter: Filter, on.edit: Filter) {

@@ -15,7 +15,7 @@ test "a new team takes over a reader, and its charge" {
   tab = open_teams()
   enter(tab, "New team", "Web")
   pick(tab, "Tracking page")
-  tab.type(css("#editor label:first-of-type + label select"), "Web")
+  tab.type("Billed to", "Web")
   expect tab.texts(css("#bill .amount"))[2..6] == ["$334.14", "$836.77", "$274.28", "$3,902.48"]
 }
 

@@ -1,0 +1,117 @@
+// Shapes a feed's day: by a pattern, by drawing it, or by typing each hour's rate.
+import icons { Icon }
+import ../rules/profile { Pattern, Profile, shape_of }
+import ../state
+import ../stroke { Point, Stroke, chart_top }
+import ../typed_count
+import ../words
+import ./parts { HourAxis, percent_of }
+
+pub view ProfileEditor(profile: Profile, on.edit: Profile) {
+  live pattern: Pattern? = Pattern.all.first_where(choice => shape_of(choice) == profile.shape)
+
+  <h3>"Messages through the day"</h3>
+  <Sketch profile={profile} on.edit={on.edit(value)}/>
+  <div class="tools">
+    <select
+      aria-label="Daily pattern"
+      value={@pattern}
+      on.change={
+        if value is some(choice) { on.edit(Profile { ..profile, shape: shape_of(choice) }) }
+      }
+    >
+      if @pattern is none { <option value="">"Its own pattern"</option> }
+      for choice in Pattern.all { <option value={choice.name}>{choice.label}</option> }
+    </select>
+    <button
+      class="icon"
+      aria-label="An hour earlier"
+      data-tip="An hour earlier"
+      on.click={on.edit(profile.shifted(-1))}
+    >
+      <Icon name={icons.chevron_left}/>
+    </button>
+    <button
+      class="icon"
+      aria-label="An hour later"
+      data-tip="An hour later"
+      on.click={on.edit(profile.shifted(1))}
+    >
+      <Icon name={icons.chevron_right}/>
+    </button>
+  </div>
+  <TypedRates profile={profile} on.edit={on.edit(value)}/>
+}
+
+// A stroke stays here until it's let go, so one that's interrupted changes nothing.
+view Sketch(profile: Profile, on.edit: Profile) {
+  var stroke: Stroke? = none
+  live rates = (@stroke?.profile else profile).rates()
+  live top = @stroke?.top else chart_top(profile.peak)
+
+  <div>
+    <small class="sketch-hint">
+      if @stroke is some(drawn) {
+        "{words.count(@rates[drawn.last.hour])} messages at {words.clock(drawn.last.hour)}"
+      } else {
+        "Drag to redraw. ▾ is the cluster's busiest hour."
+      }
+    </small>
+    <div
+      class="sketch"
+      role="img"
+      aria-label="Messages in each hour"
+      on.pointerdown={if event.button == 0 { @stroke = Stroke(profile, point_of(event)) }}
+      on.pointermove={if edit @stroke is some(drawn) { drawn.move_to(point_of(event)) }}
+      on.pointerup={if @stroke.take() is some(drawn) { on.edit(drawn.profile) }}
+      on.pointercancel={@stroke = none}
+    >
+      for hour, rate in @rates key hour {
+        <span
+          class.busiest={hour == state.figures.demand.busiest_hour}
+          style.height="{percent_of(rate, @top)}%"
+        ></span>
+      }
+    </div>
+    <HourAxis/>
+  </div>
+}
+
+fn point_of(event: PointerEvent) -> Point {
+  Point {
+    hour: (event.x / event.width * 24.0).floor().to_int_clamped(0, 23),
+    percent: (100.0 - event.y / event.height * 100.0).round().to_int_clamped(0, 100),
+  }
+}
+
+view TypedRates(profile: Profile, on.edit: Profile) {
+  // Text that can't be read stays in the field, since it's a lot to type again.
+  var unread: Text? = none
+  live saved = profile.rates().map(rate => words.count(rate)).join("  ")
+
+  fn enter(typed: Str) {
+    rates = typed_count.parse_rates(typed)
+    @unread = if rates is none { typed } else { none }
+    if rates is some(day) { on.edit(Profile.of(day)) }
+  }
+
+  task forget_unread {
+    restart on @saved
+
+    @unread = none
+  }
+
+  <details>
+    <summary>"Type or paste each hour's rate"</summary>
+    <textarea
+      aria-label="Hourly rates from midnight"
+      value={@unread else @saved}
+      on.change={enter(value)}
+    ></textarea>
+    if @unread is not none {
+      <small class="danger" role="alert">
+        "Give 24 whole numbers of up to 10 billion, one for each hour from midnight."
+      </small>
+    }
+  </details>
+}

@@ -1,0 +1,79 @@
+import test_tabs { BrowserTab, css, open_blank_tab, open_tab }
+import ../steps { enter, example_total, pick, text_of, total, usage }
+
+with test_tabs
+
+const rates_field = "Hourly rates from midnight"
+
+fn open_feed(tab: BrowserTab) -> BrowserTab {
+  tab.resize(1440, 1000)
+  pick(tab, "Truck pings")
+  tab.click("Type or paste each hour's rate")
+  tab
+}
+
+fn rates(tab: BrowserTab) -> List<Text> {
+  tab.value(rates_field).words().list().map(word => "{word}")
+}
+
+fn point(tab: BrowserTab, hour: F64, percent: F64) {
+  box = tab.bounding_box(css(".sketch"))
+  tab.point_at(css(".sketch"), (hour + 0.5) / 24.0 * box.width, 100.0 - percent)
+}
+
+test "a pattern is picked, shifted, and kept through a peak of zero" {
+  tab = open_feed(open_tab("/"))
+  tab.type("Daily pattern", "Overnight")
+  tab.click("An hour later")
+  tab.click("An hour later")
+  tab.click("An hour earlier")
+  enter(tab, "Messages at its peak /h", "0")
+  enter(tab, "Messages at its peak /h", "100")
+  expect rates(tab)[..5] == ["70", "80", "90", "100", "90"]
+  expect tab.attribute(css(".sketch span:first-child"), "style") == "height: 35%;"
+}
+
+test "pasted rates are used exactly, and a list that's one short is kept for mending" {
+  tab = open_feed(open_tab("/"))
+  tab.type(rates_field, "1m\n".repeat(23))
+  tab.focus("Copies")
+  expect text_of(tab, "details .danger").starts_with("Give 24 whole numbers")
+  expect rates(tab).size == 23 and tab.is_disabled("Undo")
+  tab.type(rates_field, "1m\n".repeat(23) + "2,000,001")
+  tab.focus("Copies")
+  expect tab.value("Messages at its peak /h") == "2,000,001" and rates(tab)[0] == "1,000,000"
+  expect usage(tab).starts_with("Stores 90 GB, from 10 GB a day")
+  expect tab.count(css("details .danger")) == 0
+}
+
+test "a drag redraws the hours that it passes, as one step to undo" {
+  tab = open_feed(open_tab("/"))
+  point(tab, 1.0, 50.0)
+  tab.pointer_down()
+  point(tab, 3.0, 90.0)
+  expect text_of(tab, ".sketch-hint") == "72,000,000 messages at 03:00"
+  tab.pointer_up()
+  point(tab, 4.0, 90.0)
+  expect rates(tab)[..5] == ["7,200,000", "40,000,000", "56,000,000", "72,000,000", "14,400,000"]
+  tab.click("Undo")
+  expect tab.is_disabled("Undo")
+}
+
+test "Escape in the middle of a drag changes nothing" {
+  tab = open_feed(open_tab("/"))
+  point(tab, 1.0, 90.0)
+  tab.pointer_down()
+  tab.press("escape")
+  tab.pointer_up()
+  expect tab.is_disabled("Undo") and total(tab) == example_total
+}
+
+test "a touch that the browser cancels changes nothing" {
+  tab = open_blank_tab()
+  tab.add_touch_screen()
+  tab.visit("/")
+  open_feed(tab).finger_down(css(".sketch"), 5.0, 10.0)
+  expect text_of(tab, ".sketch-hint").ends_with("at 00:00")
+  tab.cancel_touch()
+  expect tab.is_disabled("Undo") and text_of(tab, ".sketch-hint").starts_with("Drag to redraw")
+}
