@@ -6,6 +6,7 @@ import ./state
 import ./views/day_chart { DayChart }
 import ./views/flow_map { FlowMap }
 import ./views/line_items { LineItems }
+import ./views/proposal_card { ProposalCard }
 import ./views/side_panel { SidePanel }
 import ./views/team_bill { TeamBill }
 import ./views/top_bar { TopBar }
@@ -41,7 +42,7 @@ view Page() {
           "The sheet saved in this browser couldn't be read, so this is the example."
         </p>
       }
-      <div class="answers"><Verdict/></div>
+      <div class="answers"><Verdict/><ProposalCard/></div>
       <FlowMap/>
       <DayChart/>
       <TeamBill/>

@@ -21,9 +21,9 @@ pub fn close() {
 
 pub fn update(flow: Flow) { state.change(sheet => sheet.put(flow)) }
 
-pub fn add_feed() {
+pub fn add_feed(is_proposed: Bool = false) {
   profile = Profile { peak: 10_000_000, shape: shape_of(:working_day) }
-  add("New feed", 0, :feed(Feed { message_bytes: 500, profile }))
+  add("New feed", 0, :feed(Feed { message_bytes: 500, profile }), is_proposed)
 }
 
 pub fn add_filter(source: Flow) {
@@ -34,8 +34,8 @@ pub fn add_reader(source: Flow) {
   add("New reader", source.team, :reader(Reader { source: source.id }))
 }
 
-fn add(name: Str, team: Size, kind: Kind) {
-  flow = Flow { id: state.sheet.unused_id(), name: unused_name(name), team, kind }
+fn add(name: Str, team: Size, kind: Kind, is_proposed: Bool = false) {
+  flow = Flow { id: state.sheet.unused_id(), name: unused_name(name), team, kind, is_proposed }
   if not state.change(sheet => sheet.put(flow)) { return }
   @selected_id = flow.id
   Window.focus("flow-name")

@@ -5,6 +5,7 @@ import extra/undo { History }
 import widgets/toasts
 import ./rules/estimate { Estimate }
 import ./rules/example
+import ./rules/proposal { Proposal }
 import ./rules/sheet { Refusal, Sheet }
 import ./words
 
@@ -17,9 +18,14 @@ live store = storage.slot("sheet", example.parcel_network(), on.outside_change: 
 
 pub live sheet = @store.value
 pub live figures = Estimate.of(@sheet)
+pub live proposal = Proposal.of(@sheet, @figures)
 pub live is_save_unreadable = @store.is_unreadable
 pub live can_undo = @history.can_undo()
 pub live can_redo = @history.can_redo()
+
+pub fn is_proposed(id: Int) -> Bool {
+  @proposal is some(proposal) and proposal.flows.any(flow => flow.id == id)
+}
 
 // Returns false if the sheet refuses the change, after telling the person why.
 pub fn change(make_change: pure fn(edit Sheet) fails Refusal) -> ignorable Bool {

@@ -4,11 +4,23 @@ import ./rules/bill { Bill, Charge }
 import ./rules/flow { Name }
 
 pub type Role = team(Size) | idle | subtotal | total
-pub data Entry { name: Text, role: Role, charge: Charge }
+
+// `change` is how many cents the proposal adds to the charge.
+pub data Entry { name: Text, role: Role, charge: Charge, change: i128 = 0 }
 
 pub Entry is fields.Fields
 
-pub fn entries(teams: [Name], bill: Bill) -> List<Entry> {
+// `today` is the bill without the proposal, if there is one.
+pub fn entries(teams: [Name], bill: Bill, today: Bill?) -> List<Entry> {
+  var rows = rows_of(teams, bill)
+  for at, earlier in rows_of(teams, today else return rows) {
+    rows[at].change = rows[at].charge.total() - earlier.charge.total()
+  }
+
+  rows
+}
+
+fn rows_of(teams: [Name], bill: Bill) -> List<Entry> {
   var rows = List<Entry>()
   for team, charge in bill.teams {
     rows.push(Entry { name: teams[team], role: :team(team), charge })

@@ -13,6 +13,10 @@ pub fn dollars(cents: i128) -> Text {
   if cents < 0 { "−${hundredths(-cents)}" } else { "${hundredths(cents)}" }
 }
 
+pub fn dollars_change(cents: i128) -> Text {
+  if cents > 0 { "+{dollars(cents)}" } else { dollars(cents) }
+}
+
 pub fn servers(number: Servers) -> Text {
   if number == 1 { "1 server" } else { "{count(number)} servers" }
 }

@@ -87,6 +87,10 @@ pub fn Sheet.put(edit self, flow: Flow) {
   @flows = flows
 }
 
+pub fn Sheet.approve_proposal(edit self) {
+  @flows = @flows.map(flow => Flow { ..flow, is_proposed: false })
+}
+
 fn Sheet.team_named(self, name: Str) -> Size? {
   @teams.find_where(team => unicode.name_key(team) == unicode.name_key(name))
 }

@@ -4,7 +4,7 @@ import ../rules/flow { Flow }
 import ../selection { update }
 import ../state
 import ../words
-import ./inputs { NameInput }
+import ./inputs { NameInput, Switch }
 import ./kind_fields { KindFields }
 import ./parts { KindIcon, color_of }
 
@@ -19,6 +19,15 @@ pub view FlowEditor(flow: Flow, at: Size) {
       <button class="small" on.click={selection.close()}>"Done"</button>
     </header>
     <Usage at={at} is_stream={flow.is_stream()}/>
+    if flow.source() is some(source) and state.is_proposed(source) {
+      <small>"This is proposed, because its source is."</small>
+    } else {
+      <Switch
+        label="Only proposed"
+        is_on={flow.is_proposed}
+        on.flip={update(Flow { ..flow, is_proposed: value })}
+      />
+    }
     <label>
       "Name"
       <NameInput id="flow-name" text={flow.name} on.rename={update(Flow { ..flow, name: value })}/>

@@ -33,5 +33,8 @@ path { fill: none; stroke: var(--team); vector-effect: non-scaling-stroke; }
 .flow-card b { font-weight: 600; }
 .flow-card small { grid-column: 2 / -1; color: var(--muted-foreground); font-size: 0.75rem; }
 
+.flow-card.proposed { border: 1.5px dashed var(--highlight); }
+.tag { position: absolute; top: -0.55rem; right: 0.625rem; padding-inline: 0.375rem; border-radius: 4px; color: var(--card); background: var(--highlight); font-size: 0.6875rem; font-weight: 600; line-height: 1rem; }
+
 .flow-card:hover { border-color: var(--team); }
 .flow-card[aria-current="true"] { border-color: var(--team); box-shadow: 0 0 0 3px color-mix(in srgb, var(--team) 45%, transparent); }

@@ -73,6 +73,7 @@ view Card(place: Place) {
   <button
     id="flow-{flow.id}"
     class="plain flow-card team-{color_of(flow.team)}"
+    class.proposed={state.is_proposed(flow.id)}
     aria-current={selection.position == place.at}
     data-tip="{flow.name} · {state.sheet.teams[flow.team]}"
     on.click={selection.select(flow.id)}
@@ -84,5 +85,6 @@ view Card(place: Place) {
     <b>{flow.name}</b>
     <span class="charge">{words.dollars(state.figures.bill.lines[place.at].charge.total())}</span>
     <small>{words.summary(flow.kind)}</small>
+    if state.is_proposed(flow.id) { <span class="tag">"Proposed"</span> }
   </button>
 }

@@ -1,6 +1,7 @@
 .idle { --team: repeating-linear-gradient(135deg, var(--input) 0 1.5px, var(--secondary) 1.5px 4px); }
+.change { color: var(--highlight); }
 
-.share { display: grid; grid-template-columns: 3.25rem minmax(4rem, 1fr); align-items: center; gap: 0.625rem; width: 20vw; }
+.share { display: grid; grid-template-columns: 3.25rem minmax(4rem, 1fr); align-items: center; gap: 0.625rem; width: 14vw; }
 .share > span:first-child { color: var(--muted-foreground); text-align: right; }
 .share i { display: block; height: 0.625rem; border-radius: 3px; background: var(--team); }
 

@@ -1,20 +1,15 @@
 // The monthly bill by team, with idle capacity shown apart.
 import icons { Icon }
-import extra/data_table { column }
+import extra/data_table { Column, column }
 import ../state
 import ../statement { Entry }
 import ../words
 import ./parts { TeamName, color_of, percent_of }
 
 pub view TeamBill() {
-  live columns = [
-    column("name", "Charged to", sortable: false),
-    column("share", "Share of the bill", cell_class: "wide-only", has_data: false),
-    column("storage", "Storage", numeric: true, has_data: false),
-    column("traffic", "Traffic", numeric: true, has_data: false),
-    column("total", "A month", numeric: true, cell_class: "card-top", has_data: false),
-  ]
-  live entries = statement.entries(state.sheet.teams, state.figures.bill)
+  live columns = bill_columns()
+  live entries =
+    statement.entries(state.sheet.teams, state.figures.bill, state.proposal?.today.bill)
   live one_page = data_table.Query { page_size: @entries.size }
   live table = data_table.table(@entries, entry => entry.id(), @columns, @one_page)
 
@@ -32,6 +27,21 @@ pub view TeamBill() {
       view cell(entry, field) { <Cell entry={entry} field={field}/> }
     </data_table.Table>
   </section>
+}
+
+fn bill_columns() -> List<Column> {
+  var columns: List<Column> = [
+    column("name", "Charged to", sortable: false),
+    column("share", "Share of the bill", cell_class: "wide-only", has_data: false),
+    column("storage", "Storage", numeric: true, has_data: false),
+    column("traffic", "Traffic", numeric: true, has_data: false),
+    column("total", "A month", numeric: true, cell_class: "card-top", has_data: false),
+  ]
+  if state.proposal is not none {
+    columns.push(column("change", "Due to the proposal", numeric: true, has_data: false))
+  }
+
+  columns
 }
 
 fn describe_rates() -> Text {
@@ -54,6 +64,7 @@ view Cell(entry: Entry, field: Str) {
     "share" => <Share entry={entry}/>
     "storage" => "{words.dollars(entry.charge.storage)}"
     "traffic" => "{words.dollars(entry.charge.traffic)}"
+    "change" => <span class="change">{words.dollars_change(entry.change)}</span>
     else => <span class="amount">{words.dollars(entry.charge.total())}</span>
   }
 }

@@ -4,6 +4,7 @@ with test_tabs
 
 test "the bill lists the teams, then idle capacity, and adds up both ways" {
   tab = open_tab("/")
+  tab.click("Approve")
   expect tab.texts(css("#bill td[data-label]")).chunks(5).map(row => row.join(" | ")) == [
     "Depots | 18.0% | $760.32 | $279.15 | $1,039.47",
     "Fleet | 24.6% | $716.88 | $700.94 | $1,417.82",

@@ -1,0 +1,53 @@
+import test_tabs { css, open_tab }
+import ../steps { enter, example_total, pick, text_of, total }
+
+with test_tabs
+
+test "the example's proposal is priced with the reader that depends on it" {
+  tab = open_tab("/")
+  expect text_of(tab, ".flow-card.proposed b") == "Partner truck pings | Arrival forecasts"
+  expect text_of(tab, ".answer") == "+$1,280.00 a month"
+  expect text_of(tab, ".effect")
+    == "It takes the cluster from 7 to 9 servers. The busiest hour moves from 17:00 to 16:00."
+  expect text_of(tab, "#proposal dd") == "+$1,432.42 | −$124.65 | −$27.77"
+  expect text_of(tab, "#bill .change")
+    == "−$67.96 | +$853.37 | −$95.09 | +$617.45 | +$1,307.77 | $0.00 | −$27.77 | −$27.77 | +$1,280.00"
+}
+
+test "removing the proposal leaves the bill that it was compared with" {
+  tab = open_tab("/")
+  tab.click(css("#proposal .link"))
+  tab.click("Remove")
+  expect total(tab) == "7 servers · $4,480.00"
+  expect text_of(tab, ".effect")
+    == "There's room for 906 GB more, and for 66.8 MB/s more in the busiest hour."
+}
+
+test "after approval, a small feed is paid for out of idle capacity" {
+  tab = open_tab("/")
+  tab.double_click("Approve")
+  expect total(tab) == example_total and tab.count(css(".proposed, .change")) == 0
+  tab.click("Propose a feed")
+  enter(tab, "Days kept", "1")
+  expect text_of(tab, ".answer") == "$0.00 a month"
+  expect text_of(tab, ".effect") == "It fits on today's 9 servers."
+
+  // It stores 190.5 GB for $20.32, and moves 12 GB in the busiest hour for $25.39.
+  expect text_of(tab, "#proposal dd") == "+$45.71 | $0.00 | −$45.71"
+}
+
+test "anything that already runs can be priced by marking it" {
+  tab = open_tab("/")
+  tab.click("Approve")
+  pick(tab, "Tracking page")
+  tab.click("Only proposed")
+  expect text_of(tab, "#proposal h2") == "What would Tracking page add?"
+  expect text_of(tab, ".answer") == "+$640.00 a month"
+}
+
+test "a reader of a proposed stream can't be running yet" {
+  tab = open_tab("/")
+  pick(tab, "Arrival forecasts")
+  expect tab.is_visible("This is proposed, because its source is.")
+  expect not tab.is_visible("Only proposed")
+}
