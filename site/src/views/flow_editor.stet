@@ -4,6 +4,7 @@ import ../rules/flow { Flow }
 import ../selection { update }
 import ../state
 import ../words
+import ./advice { BestStartButton, GrowthSteps }
 import ./inputs { NameInput, Switch }
 import ./kind_fields { KindFields }
 import ./parts { KindIcon, color_of }
@@ -49,6 +50,10 @@ pub view FlowEditor(flow: Flow, at: Size) {
           <Icon name={icons.eye}/>"Add a reader"
         </button>
       </div>
+    }
+    if flow.kind is :feed(feed) { <GrowthSteps flow={flow} feed={feed}/> }
+    if flow.kind is :reader(reader) and reader.batch is some(batch) {
+      <BestStartButton flow={flow} reader={reader} batch={batch}/>
     }
   </div>
 }

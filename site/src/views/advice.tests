@@ -1,0 +1,28 @@
+import test_tabs { open_tab }
+import ../steps { enter, example_total, pick, text_of, total }
+
+with test_tabs
+
+test "the cost of growth is what the page shows once the feed has grown" {
+  tab = open_tab("/")
+  pick(tab, "Partner truck pings")
+
+  // At half, 15.8 TB sets the count. Above that, 14:00 does, with 433 and then 958 MB/s.
+  expect text_of(tab, ".growth dd")
+    == "8 servers | −$640.00 | 13 servers | +$2,560.00 | 25 servers | +$10,240.00"
+  enter(tab, "Messages at its peak /h", "360m")
+  expect total(tab) == "13 servers · $8,320.00"
+  enter(tab, "Messages at its peak /h", "10,000,000,000")
+  expect text_of(tab, ".growth dt") == "Half"
+}
+
+test "a batch is moved out of the peak, and then left where it is" {
+  tab = open_tab("/")
+  pick(tab, "Warehouse load")
+  tab.type("Starts at", "15:00")
+  expect total(tab) == "10 servers · $6,400.00"
+  tab.click("Find the best time to start")
+  expect total(tab) == example_total
+  tab.click("Find the best time to start")
+  expect tab.is_visible("No other start gives the cluster a lower peak.")
+}
