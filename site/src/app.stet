@@ -1,3 +1,4 @@
+import widgets/dialog
 import widgets/shortcuts { Command }
 import widgets/toasts
 import widgets/tooltips
@@ -7,6 +8,7 @@ import ./views/day_chart { DayChart }
 import ./views/flow_map { FlowMap }
 import ./views/line_items { LineItems }
 import ./views/proposal_card { ProposalCard }
+import ./views/sheet_menu { OpenDialog }
 import ./views/side_panel { SidePanel }
 import ./views/team_bill { TeamBill }
 import ./views/top_bar { TopBar }
@@ -49,6 +51,8 @@ view Page() {
       <LineItems/>
     </main>
     <SidePanel/>
+    <OpenDialog/>
+    <dialog.ConfirmDialog/>
     <toasts.ToastList/>
     <tooltips.Tooltips/>
   </div>

@@ -3,6 +3,7 @@ import icons { Icon }
 import ../state
 import ../words
 import ./inputs { NameInput }
+import ./sheet_menu { SheetMenu }
 
 pub view TopBar() {
   <header class="top-bar dark screen-only">
@@ -34,6 +35,7 @@ pub view TopBar() {
     >
       <Icon name={icons.redo_2}/>
     </button>
+    <SheetMenu/>
   </header>
   <h1 class="print-only">{state.sheet.title}</h1>
 }

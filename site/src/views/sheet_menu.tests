@@ -1,0 +1,91 @@
+import test_tabs { BrowserTab, css, open_tab, wait }
+import ../steps { enter, example_total, text_of, total }
+
+with test_tabs
+
+fn choose(tab: BrowserTab, command: Str) {
+  tab.click("Sheet")
+  tab.click(command)
+}
+
+test "a blank sheet has only idle spares, until a feed is added" {
+  tab = open_tab("/")
+  choose(tab, "Start a blank sheet")
+  expect text_of(tab, "#reason strong, #peaks")
+    == "There's nothing to carry yet. | There's no traffic yet."
+  expect text_of(tab, "#bill .amount")
+    == "$0.00 | $0.00 | $1,280.00 | $0.00 | $1,280.00 | $1,280.00"
+  enter(tab, "Spare servers", "0")
+  expect total(tab) == "0 servers · $0.00"
+  tab.click("Add a feed")
+  expect total(tab) == "3 servers · $1,920.00"
+}
+
+test "work isn't replaced without asking" {
+  tab = open_tab("/")
+  enter(tab, "Spare servers", "3")
+  choose(tab, "Load the example")
+  tab.click("Cancel")
+  expect tab.value("Spare servers") == "3"
+  choose(tab, "Load the example")
+  tab.click("Replace")
+  expect total(tab) == example_total
+  tab.click("Undo")
+  expect tab.value("Spare servers") == "3"
+}
+
+test "a saved file opens in another browser, and a damaged one is refused" {
+  tab = open_tab("/")
+  enter(tab, "Spare servers", "3")
+  choose(tab, "Save to a file")
+  saved = tab.downloads()[0].text()
+
+  other = open_tab("/", browser: "colleague")
+  other.add_file("good.json", "application/json", saved.bytes)
+  other.add_file("bad.json", "application/json", saved.replace(`"source":1,`, `"source":99,`).bytes)
+  choose(other, "Open a file")
+  other.drop_files(css(".drop-zone"), ["bad.json"])
+  expect other.is_visible("That file isn't a sheet that this page can read.")
+  other.drop_files(css(".drop-zone"), ["good.json"])
+  expect total(other) == "10 servers · $6,400.00"
+}
+
+test "a link carries the sheet, and is opened only once" {
+  tab = open_tab("/")
+  enter(tab, "Spare servers", "3")
+  choose(tab, "Copy a link to it")
+  link = tab.copied() else ""
+  expect link.starts_with("http")
+
+  other = open_tab("/#{link.cut('#').1 else ""}", browser: "colleague")
+  wait(1s)
+  expect total(other) == "10 servers · $6,400.00"
+  enter(other, "Spare servers", "4")
+  other.reload()
+  expect other.value("Spare servers") == "4" and not other.is_visible("Replace")
+  other.visit("/#{link.cut('#').1 else ""}")
+  wait(1s)
+  other.click("Replace")
+  expect other.value("Spare servers") == "3"
+}
+
+test "a link that was cut short says so" {
+  tab = open_tab("/#sheet=eyJ0aXRs")
+  wait(1s)
+  expect tab.is_visible("That link is damaged. It may have been cut short.")
+  expect total(tab) == example_total
+}
+
+test "the CSV has the bill's figures" {
+  tab = open_tab("/")
+  choose(tab, "Download the bill as CSV")
+  expect tab.downloads()[0].text().replace("\"", "").lines()[1..] == [
+    "Depots,760.32,279.15,1039.47",
+    "Fleet,716.88,700.94,1417.82",
+    "Customer care,228.09,380.33,608.42",
+    "Analytics,163.86,672.91,836.77",
+    "Spare servers,640.00,640.00,1280.00",
+    "Unused room,370.85,206.67,577.52",
+    "Monthly bill,2880.00,2880.00,5760.00",
+  ]
+}
