@@ -4,11 +4,13 @@
 
 :root {
   --radius: 7px;
-  --paper: light-dark(#f4f1ea, #131416);
+  --background: var(--card);
+  --paper: light-dark(#f4f1ea, #0f0e0c);
   --case: light-dark(#1f2d38, #46596a);
   --highlight: light-dark(#b03f0b, #ffab70);
   --hatching: repeating-linear-gradient(135deg, var(--border) 0 1.5px, transparent 1.5px 6px);
   --bar-height: 3.5rem;
+  scroll-padding-top: var(--bar-height);
   font-variant-numeric: tabular-nums;
 }
 
@@ -31,7 +33,7 @@ body { background: var(--paper); }
 .answers > * { flex: 1 1 18rem; }
 .answers > .verdict { flex: 3 1 28rem; }
 
-.panel { --background: var(--card); display: flex; flex-direction: column; gap: 0.875rem; min-width: 0; padding: 1.25rem; border: 1px solid var(--border); border-radius: 12px; background: var(--card); overflow-wrap: anywhere; }
+.panel { display: flex; flex-direction: column; gap: 0.875rem; min-width: 0; padding: 1.25rem; border: 1px solid var(--border); border-radius: 12px; background: var(--card); overflow-wrap: anywhere; }
 .panel :is(h2, h3, p, dl) { margin: 0; }
 .panel > header { display: flex; flex-wrap: wrap; align-items: start; gap: 0.5rem; }
 .panel > header hgroup { flex: 1 1 16rem; }
@@ -45,6 +47,7 @@ body { background: var(--paper); }
 .hour-axis span { display: flex; justify-content: center; width: calc(100% / 3); white-space: nowrap; }
 
 .side-panel { position: sticky; top: var(--bar-height); width: 22.5rem; height: calc(100dvh - var(--bar-height)); padding: 1rem 1.25rem 1.5rem; overflow-y: auto; border-left: 1px solid var(--border); background: var(--card); overflow-wrap: anywhere; }
+.side-panel [role="tabpanel"] { padding-top: 1rem; }
 
 /* Labeled fields go two to a row, and anything else takes a row of its own. */
 .fields { display: grid; grid-template-columns: repeat(2, minmax(0, 1fr)); align-items: end; gap: 0.625rem 0.75rem; }
@@ -78,6 +81,9 @@ body { background: var(--paper); }
 @media print {
   body { background: none; print-color-adjust: exact; }
   .page, .page > main { display: block; padding: 0; }
-  .panel { padding: 0.75rem 0; border: 0; break-inside: avoid; }
+  .print-only { margin: 0 0.75rem 0.5rem; }
+  .answers { flex-wrap: nowrap; }
+  .panel { padding: 0.75rem; border: 0; break-inside: avoid; }
+  .panel td { height: auto; padding-block: 0.3rem; }
   .page .screen-only { display: none; }
 }

@@ -1,5 +1,8 @@
+import json
 import test_tabs { css, open_tab }
-import ./steps { enter, example_total, text_of, total }
+import ./rules/example
+import ./rules/flow { Filter, Flow }
+import ./steps { enter, example_total, pick, text_of, total }
 
 with test_tabs
 
@@ -53,4 +56,43 @@ test "the page still works when the browser can't save" {
   enter(tab, "Spare servers", "3")
   enter(tab, "Price of a server $/month", "100")
   expect total(tab) == "10 servers · $1,000.00"
+}
+
+test "the page fits a phone, with and without the editor" {
+  tab = open_tab("/")
+  tab.resize(360, 740)
+  expect not tab.overflows_horizontally(css("html"))
+  expect not tab.overflows_horizontally(css(".map-frame"))
+  pick(tab, "Truck pings")
+  expect not tab.overflows_horizontally(css(".side-panel"))
+}
+
+test "a printout has the title and the bill, and none of the controls" {
+  tab = open_tab("/")
+  expect tab.is_visible("Print") and tab.is_visible(css(".side-panel"))
+  tab.set_printing(true)
+  expect tab.is_visible(css("h1", text: "Parcel network")) and tab.is_visible(css("#bill table"))
+  expect not tab.is_visible("Print") and not tab.is_visible(css(".side-panel"))
+}
+
+test "a full sheet with one long chain of filters is drawn, and takes no more" {
+  set_time_limit(120s)
+  var sheet = example.parcel_network()
+  for id in 12..=500 {
+    filter = Filter { source: if id == 12 { 1 } else { id - 1 }, percent_kept: 100 }
+    sheet.put(Flow { id, name: "Copy {id}", team: 0, kind: :filter(filter) })
+  }
+
+  tab = open_tab("/")
+  tab.store(:local, "sheet", json.encode(sheet))
+
+  // Each of the 489 filters stores 12.474 TB.
+  expect text_of(tab, "#servers") == "2,042 servers"
+  tab.click("Add a feed")
+  expect tab.is_visible("A sheet holds up to 500 streams and readers.")
+}
+
+test "random use never breaks the page" {
+  set_time_limit(120s)
+  open_tab("/").run_random_steps(200)
 }

@@ -22,7 +22,7 @@ pub view DayChart() {
         <p id="peaks">{describe_peaks()}</p>
       </hgroup>
     </header>
-    <div class="chart">
+    <div class="chart" hidden={@demand.peak() == 0}>
       <div class="plot" on.pointerleave={if not event.touch { @pointed = none }}>
         for servers in grid_lines(@needed) key "{servers}" {
           <div class="grid-line" style.bottom="{percent_of(servers, @needed)}%">
@@ -37,7 +37,7 @@ pub view DayChart() {
       </div>
       <HourAxis/>
     </div>
-    <Readout hour={@shown}/>
+    if @demand.peak() > 0 { <Readout hour={@shown}/> }
   </section>
 }
 

@@ -28,7 +28,7 @@ test "a feed is added, then a filter of it, then a reader of that" {
     == "Stores 240 GB, from 11.4 GB a day | Moves 4.6 MB/s at 16:00 | A month"
 
   tab.click("Add a reader")
-  enter(tab, "Reads of each message", "5")
+  enter(tab, "Reads per message", "5")
   expect usage(tab) == "Moves 1 MB/s at 16:00 | $7.61 | A month | $7.61"
 }
 

@@ -1,4 +1,4 @@
-.map-frame { overflow-x: auto; margin: -4px; padding: 4px; }
+.map-frame { container-type: inline-size; overflow-x: auto; margin: -4px; padding: 4px; }
 .map { position: relative; }
 .map > svg { position: absolute; width: 100%; height: 100%; }
 
@@ -38,3 +38,10 @@ path { fill: none; stroke: var(--team); vector-effect: non-scaling-stroke; }
 
 .flow-card:hover { border-color: var(--team); }
 .flow-card[aria-current="true"] { border-color: var(--team); box-shadow: 0 0 0 3px color-mix(in srgb, var(--team) 45%, transparent); }
+
+/* Without room for three columns, the map is an indented list, and ignores the layout's sizes. */
+@container (max-width: 44rem) {
+  .map { display: grid; gap: 0.625rem; height: auto !important; min-width: 0 !important; padding-top: 0.375rem; }
+  .map > svg { display: none; }
+  .flow-card { position: relative; inset: 0 !important; translate: none; width: auto !important; margin-left: calc(min(var(--depth), 5) * 1.25rem); }
+}

@@ -77,6 +77,7 @@ view Card(place: Place) {
     aria-current={selection.position == place.at}
     data-tip="{flow.name} · {state.sheet.teams[flow.team]}"
     on.click={selection.select(flow.id)}
+    style.--depth={place.column}
     style.left="{F64(place.column * column_width * 100) / F64(@map_width)}%"
     style.width="{F64(card_width * 100) / F64(@map_width)}%"
     style.top="{(place.row + 0.5) * row_height}px"

@@ -117,7 +117,7 @@ view KeepingFields(keeping: Keeping, on.edit: Keeping) {
 
 view ReaderFields(reader: Reader, on.edit: Reader) {
   <CountField
-    label="Reads of each message"
+    label="Reads per message"
     count={reader.reads}
     most={max_reads}
     on.enter={on.edit(Reader { ..reader, reads: value })}

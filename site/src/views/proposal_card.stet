@@ -16,8 +16,9 @@ view Comparison(proposal: Proposal) {
     <h2>
       "What would "
       <button class="link" on.click={selection.select(first.id)}>{first.name}</button>
-      if proposal.flows.size > 1 { " and {proposal.flows.size - 1} more" }
-      " add?"
+      if proposal.flows.size == 2 { " and {proposal.flows[1].name}" }
+      if proposal.flows.size > 2 { " and {proposal.flows.size - 1} others" }
+      " cost?"
     </h2>
     <div>
       <p class="answer">{words.dollars_change(proposal.bill_change)}<small>" a month"</small></p>

@@ -41,8 +41,11 @@ test "anything that already runs can be priced by marking it" {
   tab.click("Approve")
   pick(tab, "Tracking page")
   tab.click("Only proposed")
-  expect text_of(tab, "#proposal h2") == "What would Tracking page add?"
+  expect text_of(tab, "#proposal h2") == "What would Tracking page cost?"
   expect text_of(tab, ".answer") == "+$640.00 a month"
+  pick(tab, "Late parcels")
+  tab.click("Only proposed")
+  expect text_of(tab, "#proposal h2") == "What would Tracking page and 2 others cost?"
 }
 
 test "a reader of a proposed stream can't be running yet" {

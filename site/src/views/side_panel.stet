@@ -20,7 +20,7 @@ pub view SidePanel() {
       <FlowEditor flow={flow} at={at}/>
     </aside>
   } else {
-    <aside class="side-panel screen-only" aria-label="Settings">
+    <aside id="server-settings" class="side-panel screen-only" aria-label="Settings">
       <tabs.Tabs
         id="settings"
         aria-label="Settings"

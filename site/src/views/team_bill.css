@@ -1,9 +1,13 @@
 .idle { --team: repeating-linear-gradient(135deg, var(--input) 0 1.5px, var(--secondary) 1.5px 4px); }
 .change { color: var(--highlight); }
 
-.share { display: grid; grid-template-columns: 3.25rem minmax(4rem, 1fr); align-items: center; gap: 0.625rem; width: 14vw; }
-.share > span:first-child { color: var(--muted-foreground); text-align: right; }
+.share { display: grid; grid-template-columns: 3.75rem minmax(4rem, 1fr); align-items: center; gap: 0.625rem; width: 14vw; }
+.share > span:first-child { color: var(--muted-foreground); text-align: right; white-space: nowrap; }
 .share i { display: block; height: 0.625rem; border-radius: 3px; background: var(--team); }
 
 #bill :global(tr:has(.subtotal)) { --row-background: var(--muted); font-weight: 600; }
 #bill :global(tr:has(.grand-total)) { --row-background: var(--selected); font-size: 1rem; font-weight: 700; }
+
+@media (max-width: 40rem) {
+  #bill :global(tr) { padding-inline: 0.5rem; }
+}

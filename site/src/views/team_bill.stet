@@ -38,7 +38,7 @@ fn bill_columns() -> List<Column> {
     column("total", "A month", numeric: true, cell_class: "card-top", has_data: false),
   ]
   if state.proposal is not none {
-    columns.push(column("change", "Due to the proposal", numeric: true, has_data: false))
+    columns.push(column("change", "Proposal adds", numeric: true, has_data: false))
   }
 
   columns

@@ -27,3 +27,8 @@ h2 { display: flex; flex-wrap: wrap; align-items: baseline; gap: 0 1rem; }
 
 .gauge { display: flex; height: 1.375rem; overflow: hidden; border-radius: 5px; background: var(--hatching); outline: 1px solid var(--border); outline-offset: -1px; }
 .gauge span { background: var(--team); transition: width 0.25s; }
+
+/* On a wide screen, the settings are already in sight. */
+@media (width > 60rem) {
+  .to-settings { display: none; }
+}

@@ -47,6 +47,7 @@ pub view Verdict() {
       />
     </div>
     <Legend/>
+    <a class="to-settings screen-only" href="#server-settings">"Change the servers or the teams"</a>
   </section>
 }
 
