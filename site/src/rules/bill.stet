@@ -47,7 +47,12 @@ pub fn Bill.charged(self) -> Charge {
   Charge { storage: @teams.sum(team => team.storage), traffic: @teams.sum(team => team.traffic) }
 }
 
-pub fn Bill.idle(self) -> Charge { @spares.plus(@unused) }
+pub fn Bill.idle(self) -> Charge {
+  // No team ever pays for the spares.
+  claim result.storage >= @spares.storage and result.traffic >= @spares.traffic
+
+  @spares.plus(@unused)
+}
 
 pub fn Bill.whole(self) -> Charge {
   claim result.storage + result.traffic == @total

@@ -12,6 +12,12 @@ pub fn Estimate.of(sheet: Sheet) -> Estimate {
   spec cluster = sheet.cluster
   spec in_service = result.sizing.total - cluster.spares
 
+  // The flows are added hour by hour, and no hour is busier than the one that's named.
+  claim result.demand.stored == result.loads.sum(load => load.stored)
+  claim every hour, traffic in result.demand.traffic {
+    traffic == result.loads.sum(load => load.traffic[hour]) and traffic <= result.demand.peak()
+  }
+
   // With the spares out of service, the rest hold all that's stored and carry every hour's traffic.
   claim result.loads.sum(load => load.stored) <= in_service * cluster.usable_disk()
   claim every hour in 0..24 {
@@ -23,6 +29,8 @@ pub fn Estimate.of(sheet: Sheet) -> Estimate {
 
   // The bill is for all the servers. Its type claims that the teams and idle capacity add up to it.
   claim result.bill.total == result.sizing.total * cluster.monthly_price.units
+  claim result.bill.per_server.storage + result.bill.per_server.traffic
+    == cluster.monthly_price.units
   claim result.bill.teams.size == sheet.teams.size
   claim result.loads.size == sheet.flows.size and result.bill.lines.size == sheet.flows.size
 
