@@ -147,8 +147,11 @@ pub fn draw_up(
   per_server = split_price(cluster, sizing)
   var lines = List<Line>(), charged = Charge {}
   for at, load in loads {
+    // The charges so far are no more than the disk that was used is worth.
     invariant charged.storage * cluster.usable_disk()
       <= loads[..at].sum(done => done.stored) * per_server.storage
+
+    // The same goes for traffic.
     invariant charged.traffic * cluster.usable_traffic()
       <= loads[..at].sum(done => done.traffic[hour]) * per_server.traffic
 
@@ -157,8 +160,10 @@ pub fn draw_up(
     lines.push(line)
   }
 
-  // The teams are never charged more than the working servers cost, so what's left isn't negative.
   working = per_server.times(sizing.working)
+
+  // The teams are never charged more than the working servers cost, so what's left isn't negative.
+  // Without this step, that would only be guarded as the page runs.
   prove charged.storage <= working.storage and charged.traffic <= working.traffic
 
   Bill {

@@ -56,7 +56,7 @@ pub fn Sheet.without(self, ids: [Int]) -> Sheet {
     if not ids.has(flow.id) and can_follow(kept, flow) { kept.push(flow) }
   }
 
-  Sheet { title: @title, cluster: @cluster, teams: @teams, flows: kept }
+  Sheet { title: @title, cluster: @cluster, teams: copy @teams, flows: kept }
 }
 
 // The flows that read this one, directly or through filters.

@@ -23,7 +23,7 @@ pub fn servers_at(sheet: Sheet, flow: Flow, feed: Feed, percent: Size) -> Server
 pub fn best_start(sheet: Sheet, flow: Flow, reader: Reader, batch: Batch) -> Hour {
   peaks = List.filled_by(24, start => {
     moved = Reader { ..reader, batch: Batch { ..batch, start } }
-    demand_with(sheet, flow, :reader(moved)).peak()
+    demand_with(copy sheet, flow, :reader(moved)).peak()
   })
 
   var best = batch.start
