@@ -56,3 +56,12 @@ test "thousands of servers are drawn as two blocks" {
   expect text_of(tab, "#servers") == "23,367 servers"
   expect tab.count(css(".unit")) == 2
 }
+
+test "a price that makes no sense changes nothing, and a free server is allowed" {
+  tab = open_tab("/")
+  tab.type("Price of a server $/month", each("-1", "1.005", "1000001", ""))
+  tab.focus("Spare servers")
+  expect total(tab) == example_total and tab.value("Price of a server $/month") == "640.00"
+  enter(tab, "Price of a server $/month", "0")
+  expect total(tab) == "9 servers · $0.00"
+}

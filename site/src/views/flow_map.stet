@@ -23,7 +23,8 @@ pub view FlowMap() {
       <hgroup>
         <h2>"Streams and readers"</h2>
         <p>
-          "Pick one to edit it, or to add a filter or a reader. A wider ribbon comes from a bigger stream."
+          "Pick one to edit it, or to add a filter or a reader."
+          <span class="wide-only">" A wider ribbon comes from a bigger stream."</span>
         </p>
       </hgroup>
       <button on.click={selection.add_feed()}><Icon name={icons.plus}/>"Add a feed"</button>

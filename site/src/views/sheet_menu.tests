@@ -89,3 +89,12 @@ test "the CSV has the bill's figures" {
     "Monthly bill,2880.00,2880.00,5760.00",
   ]
 }
+
+test "another tab can replace the sheet while a feed is being edited" {
+  (tab, other) = (open_tab("/"), open_tab("/"))
+  tab.click(css("#flow-10"))
+  choose(other, "Start a blank sheet")
+  expect total(tab) == "2 servers · $1,280.00" and tab.count(css("#editor, .flow-card")) == 0
+  other.click("Undo")
+  expect total(tab) == example_total and tab.count(css(".flow-card")) == 11
+}

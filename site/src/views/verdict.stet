@@ -75,7 +75,7 @@ fn explain(figures: Estimate) -> (Text, Text) {
 view Units(count: Servers, is_spare: Bool) {
   total = state.figures.sizing.total
 
-  if total <= max_servers_drawn and count <= total {
+  if total <= max_servers_drawn {
     for _unit in 0..Int(count) {
       <span class="unit" class.spare={is_spare} style.width="{percent_of(1, total)}%"></span>
     }
