@@ -29,3 +29,9 @@ test "pointing at an hour gives each team's traffic in it" {
   tab.hover(css("#peaks"))
   expect tab.texts(css(".readout strong")) == ["16:00 · 267 MB/s"]
 }
+
+test "the grid lines are on the same scale as the bars" {
+  tab = open_tab("/")
+  expect tab.attribute(css(".grid-line:nth-child(1)"), "style") == "bottom: 100%;"
+  expect tab.attribute(css(".grid-line:nth-child(2)"), "style") == "bottom: 71.43%;"
+}

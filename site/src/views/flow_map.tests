@@ -24,3 +24,10 @@ test "a ribbon is as wide as the stream that it comes from" {
   expect tab.count(css(`.team-0 .ribbon[stroke-width="14"]`)) == 3
   expect tab.attribute(css(`.ribbon[stroke-width="26"]`), "d") == "M82 385 C91 385 91 385 100 385"
 }
+
+test "a ribbon runs from its source's card to its reader's" {
+  tab = open_tab("/")
+  expect (tab.attribute(css("#flow-1"), "style") else "").contains("top: 105px")
+  expect (tab.attribute(css("#flow-2"), "style") else "").contains("top: 35px")
+  expect tab.count(css(`.ribbon[d="M82 105 C91 105 91 35 100 35"]`)) == 1
+}

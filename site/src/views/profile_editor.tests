@@ -77,3 +77,8 @@ test "a touch that the browser cancels changes nothing" {
   tab.cancel_touch()
   expect tab.is_disabled("Undo") and text_of(tab, ".sketch-hint").starts_with("Drag to redraw")
 }
+
+test "the mark is on the cluster's busiest hour, and not on the feed's" {
+  tab = open_feed(open_tab("/"))
+  expect tab.count(css(".sketch .busiest")) == 1 and tab.count(css(".busiest:nth-child(17)")) == 1
+}

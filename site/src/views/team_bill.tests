@@ -20,3 +20,7 @@ test "the bill lists the teams, then idle capacity, and adds up both ways" {
     "A server costs $320.00 for the 3 TB it may hold, and $320.00 for the 42 MB/s it may carry. Teams pay for what they store, and for their traffic at 16:00.",
   ]
 }
+
+test "a team's bar is as long as its share" {
+  expect open_tab("/").attribute(css(".share .team-1"), "style") == "width: 24.6%;"
+}

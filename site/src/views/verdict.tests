@@ -22,3 +22,7 @@ test "the gauges show each team's part of the working servers" {
   expect tab.attribute(css(".gauge:nth-child(6) .team-1"), "style") == "width: 31.29%;"
   expect tab.attribute(css(".gauge:nth-child(6)"), "style") == "width: 77.78%;"
 }
+
+test "each server takes an equal part of the row" {
+  expect open_tab("/").count(css(`.unit[style="width: 11.11%;"]`)) == 9
+}
