@@ -61,11 +61,7 @@ view Invitation() {
     <p class="muted">
       "Propose a feed, or mark any stream or reader as proposed, to compare the bill with and without it."
     </p>
-    // This takes the place of Approve, so it ignores the rest of a double click on that.
-    <button
-      class="primary"
-      on.click={if event.click_count < 2 { selection.add_feed(is_proposed: true) }}
-    >
+    <button class="primary" on.click={selection.add_feed(is_proposed: true)}>
       <Icon name={icons.plus}/>"Propose a feed"
     </button>
   </section>
