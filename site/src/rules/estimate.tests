@@ -1,7 +1,7 @@
 import ./cluster { Cluster }
 import ./example
 import ./flow { Batch, Feed, Filter, Flow, Keeping, Kind, Portion, Reader }
-import ./profile { Pattern, Profile, max_rate, shape_of }
+import ./profile { Pattern, Profile, Rate, Rates, max_rate, shape_of }
 
 test "the example comes to the figures that were worked out separately" {
   estimate = Estimate.of(example.parcel_network())
@@ -34,10 +34,14 @@ test "the largest sheet on the smallest servers doesn't overflow" {
 }
 
 type Few = Int where 1 <= it <= 5
+type Peak = Int where 0 <= it <= 2_000_000
+
+// A pasted day repeats its rates until it has 24, and is then given a new peak.
+type Day = usual(Pattern) | pasted(List<Rate>, Peak)
 
 // The first number of a filter or a reader picks its source.
 type Step =
-  | add_feed(Few, Pattern, Few, Few)
+  | add_feed(Few, Day, Few, Few)
   | add_filter(Few, Portion, Few?, Few, Few)
   | add_reader(Few, Few, Batch?)
 
@@ -48,8 +52,20 @@ fn build(steps: [Step]) -> Sheet {
     streams = sheet.flows.filter(flow => flow.is_stream()).map(flow => flow.id)
     if streams.is_empty() and step is not :add_feed(_, _, _, _) { continue }
     kind: Kind = match step {
-      :add_feed(bytes, pattern, days, copies) => {
-        profile = Profile { peak: 1_234_567, shape: shape_of(pattern) }
+      :add_feed(bytes, day, days, copies) => {
+        profile = match day {
+          :usual(pattern) => Profile { peak: 1_234_567, shape: shape_of(pattern) }
+          :pasted(rates, peak) => {
+            shape: Rates = List.filled_by(24, hour => if rates.is_empty() {
+              0
+            } else {
+              rates[hour % rates.size]
+            })
+
+            Profile { peak, shape }
+          }
+        }
+
         :feed(Feed { message_bytes: bytes, profile, keeping: Keeping { days, copies } })
       }
       :add_filter(pick, percent_kept, bytes, days, copies) => {
@@ -71,11 +87,16 @@ fn build(steps: [Step]) -> Sheet {
   sheet
 }
 
+fn model_rate(profile: Profile, hour: Int) -> Int {
+  top = profile.shape.sorted()[23]
+  if top == 0 { profile.peak } else { Int(i128(profile.shape[hour]) * profile.peak / top) }
+}
+
 // The plain model asks a stream's source again each time, for the count and size of its messages.
 fn model_messages(sheet: Sheet, id: Int, hour: Int) -> (Int, Int) {
   flow = sheet.flow(id) else panic("the flow is on the sheet")
   match flow.kind {
-    :feed(feed) => (feed.profile.rates()[hour], feed.message_bytes)
+    :feed(feed) => (model_rate(feed.profile, hour), feed.message_bytes)
     :filter(filter) => {
       (count, bytes) = model_messages(sheet, filter.source, hour)
       dropped = count * (10_000 - filter.percent_kept.units) / 10_000

@@ -12,7 +12,19 @@ pub data Profile { peak: Rate, shape: Rates }
 
 pub Profile is Json
 
-pub fn Profile.of(rates: Rates) -> Profile { Profile { peak: highest(rates), shape: rates } }
+// The shape is scaled so that its highest hour is the peak, and each hour is rounded down to a
+// whole message. A shape that's all zeros counts as flat.
+pub spec fn sent_at(profile: Profile, hour: Hour) -> Int {
+  top = profile.shape.max() else 0
+  if top == 0 { profile.peak } else { profile.peak * profile.shape[hour] / top }
+}
+
+pub fn Profile.of(rates: Rates) -> Profile {
+  // Pasted rates are used exactly.
+  claim every hour in 0..24 { sent_at(result, hour) == rates[hour] }
+
+  Profile { peak: highest(rates), shape: rates }
+}
 
 fn highest(rates: Rates) -> Rate {
   claim rates.has(result) and every rate in rates { rate <= result }
@@ -20,8 +32,8 @@ fn highest(rates: Rates) -> Rate {
   rates.max() else panic("a day has hours")
 }
 
-// The shape, scaled so that its highest hour is the peak. A shape that's all zeros counts as flat.
 pub fn Profile.rates(self) -> Rates {
+  claim every hour in 0..24 { result[hour] == sent_at(self, hour) }
   claim every hour in 0..24 { result[hour] <= @peak }
   claim every hour in 0..24 {
     if @shape[hour] == highest(@shape) { result[hour] == @peak }
@@ -41,10 +53,17 @@ fn scale(peak: Rate, part: Rate, whole: Rate) -> Rate {
   claim if part == whole { result == peak }
   claim if peak == whole { result == part }
 
+  // Rounding never loses a whole message.
+  claim if whole > 0 { result * whole <= peak * part < (result + 1) * whole }
+
   if part == whole { peak } else { Int(i128(peak) * part / whole) }
 }
 
 pub fn Profile.with_rate(self, hour: Hour, rate: Rate) -> Profile {
+  claim every other in 0..24 {
+    sent_at(result, other) == if other == hour { rate } else { sent_at(self, other) }
+  }
+
   var rates = @rates()
   rates[hour] = rate
   Profile.of(rates)

@@ -46,6 +46,15 @@ test "pasted rates are used exactly, and a list that's one short is kept for men
   expect tab.count(css("details .danger")) == 0
 }
 
+test "pasted rates are scaled when the peak is lowered" {
+  tab = open_feed(open_tab("/"))
+  tab.type(rates_field, "1m\n".repeat(23) + "2m")
+  tab.focus("Copies")
+  enter(tab, "Messages at its peak /h", "1m")
+  expect rates(tab) == List<Text>.filled(23, "500,000") + ["1,000,000"]
+  expect usage(tab).starts_with("Stores 45 GB, from 5 GB a day")
+}
+
 test "a drag redraws the hours that it passes, as one step to undo" {
   tab = open_feed(open_tab("/"))
   point(tab, 1.0, 50.0)
