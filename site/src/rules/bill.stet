@@ -3,7 +3,7 @@
 // A server's price is split between its disk and its traffic. A load pays for the fraction of a
 // disk that it fills, and for the fraction of a server's traffic that it takes in the cluster's
 // busiest hour, since that's the hour the servers are bought for. The rest is idle capacity.
-import ./capacity { Load, Sizing }
+import ./capacity { Limit, Load, Sizing }
 import ./cluster { Cluster }
 import ./units { Bytes, Cents, Hour, Servers }
 
@@ -21,8 +21,9 @@ fn Charge.times(self, servers: Servers) -> Charge {
 
 pub data Line { team: Size, charge: Charge }
 
-spec fn owed_by(team: Int, lines: [Line]) -> Int {
-  lines.sum(line => if line.team == team { line.charge.storage + line.charge.traffic } else { 0 })
+spec fn is_owed_by(charge: Charge, team: Int, lines: [Line]) -> Bool {
+  charge.storage == lines.sum(line => if line.team == team { line.charge.storage } else { 0 })
+    and charge.traffic == lines.sum(line => if line.team == team { line.charge.traffic } else { 0 })
 }
 
 // There's a line for each load, and a charge for each team.
@@ -41,7 +42,7 @@ pub type Bill {
       + @unused.storage
       + @unused.traffic
     == @total
-  claim every team, charge in @teams { charge.storage + charge.traffic == owed_by(team, @lines) }
+  claim every team, charge in @teams { is_owed_by(charge, team, @lines) }
 
 pub fn Bill.charged(self) -> Charge {
   Charge { storage: @teams.sum(team => team.storage), traffic: @teams.sum(team => team.traffic) }
@@ -60,9 +61,31 @@ pub fn Bill.whole(self) -> Charge {
   @charged().plus(@idle())
 }
 
+// With the switch on, disk or traffic bears the whole price if it alone sets the count. Otherwise
+// the disk's part is its percentage, rounded down to a cent, and traffic has the rest.
+pub spec fn is_price_split(per_server: Charge, cluster: Cluster, limit: Limit) -> Bool {
+  price = cluster.monthly_price.units
+  if per_server.storage + per_server.traffic != price { return false }
+  if cluster.charges_only_the_limit and limit is :disk { return per_server.traffic == 0 }
+  if cluster.charges_only_the_limit and limit is :traffic { return per_server.storage == 0 }
+  per_server.storage * 100 <= price * cluster.disk_price_percent < (per_server.storage + 1) * 100
+}
+
+// The storage and traffic columns each add up by themselves: the spares at one server's rates, and
+// the teams and the unused room to what the working servers cost.
+pub spec fn columns_add_up(bill: Bill, working: Int, spares: Int) -> Bool {
+  bill.spares.storage == spares * bill.per_server.storage
+    and bill.spares.traffic == spares * bill.per_server.traffic
+    and bill.teams.sum(team => team.storage) + bill.unused.storage
+      == working * bill.per_server.storage
+    and bill.teams.sum(team => team.traffic) + bill.unused.traffic
+      == working * bill.per_server.traffic
+}
+
 // What it costs to fill one server's disk, and to take all of one server's traffic.
 fn split_price(cluster: Cluster, sizing: Sizing) -> Charge {
   claim result.storage + result.traffic == cluster.server_price()
+  claim is_price_split(result, cluster, sizing.limit())
 
   disk_percent = match sizing.limit() {
     :disk if cluster.charges_only_the_limit => 100
@@ -116,7 +139,7 @@ fn total_by_team(lines: [Line], team_count: Size) -> List<Charge> {
   claim result.size == team_count
   claim result.sum(team => team.storage) == lines.sum(line => line.charge.storage)
   claim result.sum(team => team.traffic) == lines.sum(line => line.charge.traffic)
-  claim every team, charge in result { charge.storage + charge.traffic == owed_by(team, lines) }
+  claim every team, charge in result { is_owed_by(charge, team, lines) }
 
   var teams = List.filled(team_count, Charge {})
   for line in lines { teams[line.team] = teams[line.team].plus(line.charge) }
@@ -139,6 +162,8 @@ pub fn draw_up(
   claim result.total == sizing.total * cluster.server_price()
   claim result.per_server.storage + result.per_server.traffic == cluster.server_price()
   claim result.spares.storage + result.spares.traffic == cluster.spares * cluster.server_price()
+  claim is_price_split(result.per_server, cluster, sizing.limit())
+  claim columns_add_up(result, sizing.working, cluster.spares)
   claim result.lines.size == loads.size and result.teams.size == team_count
   claim every at, load in loads {
     is_fair_line(result.lines[at], load, hour, cluster, result.per_server)

@@ -53,6 +53,20 @@ test "the whole price can be put down to whatever sets the count" {
   expect team_totals(billed([load(0, 250, 9, 0), load(1, 0, 9, 9)], cluster)) == [20_00, 30_00, 0]
 }
 
+test "the usual split applies when the copies set the count, or nothing does" {
+  cluster = Cluster { ..small, charges_only_the_limit: true }
+  bill = billed([Load { ..load(0, 250, 9, 9), copies: 3 }], cluster)
+  expect bill.teams[0] == Charge { storage: 20_00, traffic: 30_00 }
+  expect bill.unused == Charge { storage: 100_00, traffic: 150_00 }
+  expect billed([], cluster).spares == Charge { storage: 40_00, traffic: 60_00 }
+}
+
+test "the odd cent of a server's price goes to traffic" {
+  bill = billed([], cluster: Cluster { ..small, monthly_price: 0.99, spares: 10 })
+  expect bill.per_server == Charge { storage: 39, traffic: 60 }
+  expect bill.spares == Charge { storage: 3_90, traffic: 6_00 }
+}
+
 test "with no loads, the whole bill is idle" {
   bill = billed([])
   expect bill.total == 100_00 and bill.idle().total() == 100_00

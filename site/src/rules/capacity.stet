@@ -23,6 +23,7 @@ pub fn add_up(loads: [Load]) -> Demand {
   }
 
   claim every hour in 0..24 { result.traffic[hour] <= result.peak() }
+  claim every hour in 0..result.busiest_hour { result.traffic[hour] < result.peak() }
   claim every load in loads { load.copies <= result.most_copies }
   claim result.most_copies == 0 or loads.any(load => load.copies == result.most_copies)
 
@@ -71,16 +72,23 @@ pub spec fn can_carry(servers: Int, demand: Demand, cluster: Cluster) -> Bool {
     and servers >= demand.most_copies
 }
 
+// The limit that would be broken with a server fewer.
+pub spec fn limit_of(working: Int, demand: Demand, cluster: Cluster) -> Limit {
+  lacks_disk = (working - 1) * cluster.usable_disk() < demand.stored
+  lacks_traffic = (working - 1) * cluster.usable_traffic() < demand.peak()
+  if working == 0 { return :nothing }
+  if lacks_disk {
+    return if lacks_traffic { :both } else { :disk }
+  }
+
+  if lacks_traffic { :traffic } else { :copies }
+}
+
 pub fn size(demand: Demand, cluster: Cluster) -> Sizing {
   claim result.total == result.working + cluster.spares
   claim can_carry(result.working, demand, cluster)
   claim not can_carry(result.working - 1, demand, cluster)
-
-  // The limit that's named is the one that would be broken with a server fewer.
-  spec lacks_disk = (result.working - 1) * cluster.usable_disk() < demand.stored
-  spec lacks_traffic = (result.working - 1) * cluster.usable_traffic() < demand.peak()
-  claim (result.limit() is :disk | :both) == (result.working > 0 and lacks_disk)
-  claim (result.limit() is :traffic | :both) == (result.working > 0 and lacks_traffic)
+  claim result.limit() == limit_of(result.working, demand, cluster)
 
   for_disk = servers_for(demand.stored, cluster.usable_disk())
   for_traffic = servers_for(demand.peak(), cluster.usable_traffic())

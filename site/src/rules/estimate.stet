@@ -1,6 +1,6 @@
 // Everything that's worked out from a sheet. The claims here are the rules in SPEC.md.
-import ./bill { Bill, draw_up, is_fair_line }
-import ./capacity { Demand, Load, Sizing, add_up, can_carry, size }
+import ./bill { Bill, columns_add_up, draw_up, is_fair_line, is_price_split }
+import ./capacity { Demand, Load, Sizing, add_up, can_carry, limit_of, size }
 import ./loads { follow }
 import ./sheet { Sheet }
 import ./units { Bytes, Hour }
@@ -18,6 +18,11 @@ pub fn Estimate.of(sheet: Sheet) -> Estimate {
     traffic == result.loads.sum(load => load.traffic[hour]) and traffic <= result.demand.peak()
   }
 
+  // Of hours that tie, it's the earliest.
+  claim every hour in 0..result.demand.busiest_hour {
+    result.demand.traffic[hour] < result.demand.peak()
+  }
+
   // With the spares out of service, the rest hold all that's stored and carry every hour's traffic.
   claim result.loads.sum(load => load.stored) <= in_service * cluster.usable_disk()
   claim every hour in 0..24 {
@@ -26,11 +31,14 @@ pub fn Estimate.of(sheet: Sheet) -> Estimate {
 
   // Nobody buys a server that they could do without.
   claim not can_carry(in_service - 1, result.demand, cluster)
+  claim result.sizing.limit() == limit_of(in_service, result.demand, cluster)
 
   // The bill is for all the servers. Its type claims that the teams and idle capacity add up to it.
   claim result.bill.total == result.sizing.total * cluster.monthly_price.units
   claim result.bill.per_server.storage + result.bill.per_server.traffic
     == cluster.monthly_price.units
+  claim is_price_split(result.bill.per_server, cluster, result.sizing.limit())
+  claim columns_add_up(result.bill, in_service, cluster.spares)
   claim result.bill.teams.size == sheet.teams.size
   claim result.loads.size == sheet.flows.size and result.bill.lines.size == sheet.flows.size
 

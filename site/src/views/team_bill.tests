@@ -1,4 +1,5 @@
 import test_tabs { css, open_tab }
+import ../steps { enter }
 
 with test_tabs
 
@@ -19,6 +20,15 @@ test "the bill lists the teams, then idle capacity, and adds up both ways" {
   expect tab.texts(css("#rates")) == [
     "A server costs $320.00 for the 3 TB it may hold, and $320.00 for the 42 MB/s it may carry. Teams pay for what they store, and for their traffic at 16:00.",
   ]
+}
+
+test "an uneven split shows in the spares and in the whole bill" {
+  tab = open_tab("/")
+  tab.click("Approve")
+  enter(tab, "Disk's part of the price %", "30")
+  rows = tab.texts(css("#bill td[data-label]")).chunks(5).map(row => row.join(" | "))
+  expect rows[5] == "Spare servers | 22.2% | $384.00 | $896.00 | $1,280.00"
+  expect rows[8] == "Monthly bill | 100.0% | $1,728.00 | $4,032.00 | $5,760.00"
 }
 
 test "a team's bar is as long as its share" {
