@@ -4,6 +4,7 @@ import ./capacity { Demand, Load, Sizing, add_up, can_carry, limit_of, size }
 import ./loads { follow }
 import ./sheet { Sheet }
 import ./units { Bytes, Hour }
+import ./usage { are_loads_of }
 
 // `loads` and the bill's lines are in the order of the sheet's flows.
 pub data Estimate { loads: List<Load>, demand: Demand, sizing: Sizing, bill: Bill }
@@ -11,6 +12,9 @@ pub data Estimate { loads: List<Load>, demand: Demand, sizing: Sizing, bill: Bil
 pub fn Estimate.of(sheet: Sheet) -> Estimate {
   spec cluster = sheet.cluster
   spec in_service = result.sizing.total - cluster.spares
+
+  // Each flow's load comes from what was typed for it, and for the streams above it.
+  claim are_loads_of(result.loads, sheet.flows)
 
   // The flows are added hour by hour, and no hour is busier than the one that's named.
   claim result.demand.stored == result.loads.sum(load => load.stored)
@@ -28,6 +32,11 @@ pub fn Estimate.of(sheet: Sheet) -> Estimate {
   claim every hour in 0..24 {
     result.loads.sum(load => load.traffic[hour]) <= in_service * cluster.usable_traffic()
   }
+
+  // Each copy of a stream has a server to itself.
+  claim every load in result.loads { load.copies <= result.demand.most_copies <= in_service }
+  claim result.demand.most_copies == 0
+    or result.loads.any(load => load.copies == result.demand.most_copies)
 
   // Nobody buys a server that they could do without.
   claim not can_carry(in_service - 1, result.demand, cluster)

@@ -4,11 +4,16 @@ import ./flow { Filter, Flow, Keeping, MessageSize, Portion, Reader }
 import ./profile { Rate, Rates }
 import ./sheet { Sheet }
 import ./units { Bytes, Hour }
+import ./usage { Messages, are_loads_of, is_load_of, messages_in, output_of }
 
 // The messages that a stream gets in a day.
 data Volume { messages: Rates, message_bytes: MessageSize }
 
 const silence = Volume { messages: List.filled(24, 0), message_bytes: 1 }
+
+spec fn Volume.exact(self) -> Messages {
+  Messages { counts: @messages.map(count => Int(count)), bytes_each: @message_bytes }
+}
 
 fn Volume.bytes_at(self, hour: Hour) -> Bytes { i128(@messages[hour]) * @message_bytes }
 
@@ -73,7 +78,8 @@ fn reader_load(team: Size, input: Volume, reader: Reader) -> Load {
 
 // Returns a flow's load, and the messages that it offers to others.
 fn pass_through(flow: Flow, input: Volume) -> (Load, Volume) {
-  claim result.0.team == flow.team
+  claim is_load_of(result.0, flow, input.exact())
+  claim result.1.exact() == output_of(flow, input.exact())
 
   match flow.kind {
     :feed(feed) => {
@@ -92,15 +98,20 @@ fn pass_through(flow: Flow, input: Volume) -> (Load, Volume) {
 pub fn follow(sheet: Sheet) -> List<Load> {
   claim result.size == sheet.flows.size
   claim every at, load in result { load.team == sheet.flows[at].team }
+  claim are_loads_of(result, sheet.flows)
 
   var loads = List<Load>(), outputs = Map<Int, Volume>()
-  for flow in sheet.flows {
+  for at, flow in sheet.flows {
+    invariant every id, volume in outputs { volume.exact() == messages_in(sheet.flows[..at], id) }
+    invariant are_loads_of(loads, sheet.flows[..at])
+
     input = if flow.source() is some(source) {
       outputs.get(source) else panic("a source comes before whatever reads it")
     } else {
       silence
     }
 
+    prove input.exact() == messages_in(sheet.flows[..at], flow.source())
     (load, output) = pass_through(flow, input)
     loads.push(load)
     outputs[flow.id] = output
