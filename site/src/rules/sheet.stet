@@ -33,17 +33,48 @@ fn has_source_among(flows: [Flow], flow: Flow) -> Bool {
   flows.any(other => other.id == source and other.is_stream())
 }
 
+// The type's claim shares `can_follow` with the code that checks an edit, so this spells it out.
+pub proof fn links_are_sound(sheet: Sheet) {
+  claim every at, flow in sheet.flows {
+    every earlier in 0..at { sheet.flows[earlier].id != flow.id }
+  }
+
+  claim every at, flow in sheet.flows {
+    match flow.kind {
+      :feed(_) => flow.source() is none
+      :filter(filter) =>
+        flow.source() == filter.source and has_stream(sheet.flows[..at], filter.source)
+      :reader(reader) =>
+        flow.source() == reader.source and has_stream(sheet.flows[..at], reader.source)
+    }
+  }
+}
+
+spec fn has_stream(flows: [Flow], id: Int) -> Bool {
+  any flow in flows { flow.id == id and flow.kind is :feed(_) | :filter(_) }
+}
+
 pub fn Sheet.new(title: Name, first_team: Name) -> Sheet {
   Sheet { title, cluster: Cluster {}, teams: [first_team], flows: [] }
 }
 
 pub fn Sheet.flow(self, id: Int) -> Flow? { @flows.first_where(flow => flow.id == id) }
 
+pub spec fn has_id(flows: [Flow], id: Int) -> Bool {
+  any flow in flows { flow.id == id }
+}
+
 pub fn Sheet.unused_id(self) -> Int {
+  claim not has_id(@flows, result)
+
   var id = 1
   while @flows.any(flow => flow.id == id) { id += 1 }
 
   id
+}
+
+pub spec fn has_lost_source(kept: [Flow], flow: Flow) -> Bool {
+  flow.source() is some(source) and not has_id(kept, source)
 }
 
 // Leaves out the flows that have these ids, and all that depend on them.
@@ -51,9 +82,25 @@ pub fn Sheet.without(self, ids: [Int]) -> Sheet {
   claim result.teams == @teams and result.cluster == @cluster
   claim every flow in result.flows { @flows.has(flow) and not ids.has(flow.id) }
 
+  // Nothing else goes, and the rest stay in order.
+  claim every flow in @flows {
+    has_id(result.flows, flow.id)
+      == (not ids.has(flow.id) and not has_lost_source(result.flows, flow))
+  }
+
+  claim result.flows == @flows.filter(flow => has_id(result.flows, flow.id))
+
   var kept = List<Flow>()
-  for flow in @flows {
+  for at, flow in @flows {
+    invariant kept == @flows[..at].filter(done => has_id(kept, done.id))
+    invariant every other in kept { has_id(@flows[..at], other.id) }
+    invariant every done in @flows[..at] {
+      has_id(kept, done.id) == (not ids.has(done.id) and not has_lost_source(kept, done))
+    }
+
+    spec before = kept
     if not ids.has(flow.id) and can_follow(kept, flow) { kept.push(flow) }
+    proof filter_same(@flows[..at], done => has_id(before, done.id), done => has_id(kept, done.id))
   }
 
   Sheet { title: @title, cluster: @cluster, teams: copy @teams, flows: kept }
@@ -88,6 +135,11 @@ pub fn Sheet.put(edit self, flow: Flow) {
 }
 
 pub fn Sheet.approve_proposal(edit self) {
+  // Nothing stays proposed, and nothing else changes.
+  claim @flows.size == old @flows.size
+  claim every at, flow in old @flows { @flows[at] == Flow { ..flow, is_proposed: false } }
+  claim identical(self, Sheet { ..old self, flows: @flows })
+
   @flows = @flows.map(flow => Flow { ..flow, is_proposed: false })
 }
 

@@ -55,6 +55,13 @@ test "no change of source loses a flow" (moves: List<(FewIds, FewIds)>) {
   }
 }
 
+test "approval clears the mark on feeds, filters and readers, and changes nothing else" {
+  var sheet = two_feeds()
+  for flow in two_feeds().flows { sheet.put(Flow { ..flow, is_proposed: true }) }
+  sheet.approve_proposal()
+  expect sheet == two_feeds()
+}
+
 test "two teams can't share a name, however it's spelled" {
   var sheet = two_feeds()
   sheet.add_team("Fleet")

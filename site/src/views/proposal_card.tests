@@ -48,6 +48,15 @@ test "anything that already runs can be priced by marking it" {
   expect text_of(tab, "#proposal h2") == "What would Tracking page and 2 others cost?"
 }
 
+test "nothing stays proposed after approval" {
+  tab = open_tab("/")
+  pick(tab, each("Tracking page", "Late parcels"))
+  tab.click("Only proposed")
+  tab.click("Approve")
+  expect text_of(tab, "#proposal h2") == "What would one more feed cost?"
+  expect total(tab) == example_total and tab.count(css(".proposed, .change")) == 0
+}
+
 test "a reader of a proposed stream can't be running yet" {
   tab = open_tab("/")
   pick(tab, "Arrival forecasts")
