@@ -1,7 +1,8 @@
 // Compares the sheet with what it would be without the flows that are only proposed.
+import ./bill { Bill, Line }
 import ./estimate { Estimate }
 import ./flow { Flow }
-import ./sheet { Sheet }
+import ./sheet { Sheet, has_id, has_lost_source }
 
 // `flows` has those that are marked as proposed, and all that depend on them. The amounts are in
 // cents, and a change is negative where something falls.
@@ -15,11 +16,56 @@ pub type Proposal {
 }
   claim @own_charges + @others_change + @idle_change == @bill_change
 
+// The sheet as it runs today.
+fn running_part(sheet: Sheet) -> Sheet {
+  claim result.teams == sheet.teams and result.cluster == sheet.cluster
+  claim result.flows == sheet.flows.filter(flow => has_id(result.flows, flow.id))
+  claim every flow in sheet.flows {
+    has_id(result.flows, flow.id)
+      == (not flow.is_proposed and not has_lost_source(result.flows, flow))
+  }
+
+  sheet.without(sheet.flows.filter(flow => flow.is_proposed).map(flow => flow.id))
+}
+
+// What's charged for those of `flows` that aren't `running`. Each flow has a line.
+spec fn charges_beyond(running: [Flow], flows: [Flow], lines: [Line]) -> Int {
+  require flows.size <= lines.size
+
+  flow = flows.last() else return 0
+  charge = lines[flows.size - 1].charge
+  own = if has_id(running, flow.id) { 0 } else { charge.storage + charge.traffic }
+  charges_beyond(running, flows[..flows.size - 1], lines) + own
+}
+
+spec fn idle_cents(bill: Bill) -> Int {
+  bill.spares.storage + bill.spares.traffic + bill.unused.storage + bill.unused.traffic
+}
+
 // `proposed` is the estimate of the whole sheet. Returns none if nothing is proposed.
 pub fn Proposal.of(sheet: Sheet, proposed: Estimate) -> Proposal? {
-  marked = sheet.flows.filter(flow => flow.is_proposed).map(flow => flow.id)
-  if marked.is_empty() { return none }
-  running = sheet.without(marked)
+  claim (result is none) == every flow in sheet.flows { not flow.is_proposed }
+
+  // It has every flow that isn't running today, and is compared with those that are.
+  claim if result is some(proposal) {
+    proposal.flows == sheet.flows.filter(flow => not has_id(running_part(sheet).flows, flow.id))
+      and proposal.today == Estimate.of(running_part(sheet))
+  }
+
+  // Its own charges are those flows' lines on the bill.
+  claim if result is some(proposal) and proposed.bill.lines.size == sheet.flows.size {
+    proposal.own_charges
+      == charges_beyond(running_part(sheet).flows, sheet.flows, proposed.bill.lines)
+  }
+
+  // With these two, the type's claim leaves only one value for the change in the others' charges.
+  claim if result is some(proposal) {
+    proposal.bill_change == proposed.bill.total - proposal.today.bill.total
+      and proposal.idle_change == idle_cents(proposed.bill) - idle_cents(proposal.today.bill)
+  }
+
+  if not sheet.flows.any(flow => flow.is_proposed) { return none }
+  running = running_part(sheet)
 
   var flows = List<Flow>(), own_charges = i128(0)
   for at, flow in sheet.flows {
