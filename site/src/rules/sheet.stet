@@ -89,6 +89,7 @@ pub fn Sheet.without(self, ids: [Int]) -> Sheet {
   }
 
   claim result.flows == @flows.filter(flow => has_id(result.flows, flow.id))
+  claim if every flow in @flows { not ids.has(flow.id) } { result.flows == @flows }
 
   var kept = List<Flow>()
   for at, flow in @flows {
@@ -112,9 +113,34 @@ pub fn Sheet.dependents(self, id: Int) -> List<Flow> {
   @flows.filter(flow => flow.id != id and others.flow(flow.id) is none)
 }
 
+pub spec fn has_same_links(a: Flow, b: Flow) -> Bool {
+  a.id == b.id and a.source() == b.source() and a.is_stream() == b.is_stream()
+}
+
 // Adds a flow, or replaces the one that has its id.
 pub fn Sheet.put(edit self, flow: Flow) {
   claim if fails { identical(self, old self) }
+  claim identical(self, Sheet { ..old self, flows: @flows })
+
+  // No other flow is lost, changed or made up.
+  claim if succeeds { @flows.has(flow) }
+  claim every other in old @flows { other.id == flow.id or @flows.has(other) }
+  claim every other in @flows { other == flow or (old @flows).has(other) }
+
+  // An edit that keeps a flow's links is accepted, and leaves it where it was.
+  claim every at, other in old @flows {
+    if has_same_links(other, flow) and flow.team < @teams.size {
+      succeeds and @flows == (old @flows).with_item_at(at, flow)
+    }
+  }
+
+  // A new flow is accepted exactly when it has room, a team and any source that it needs.
+  claim if not has_id(old @flows, flow.id) {
+    succeeds
+      == (old @flows.size < max_flows
+        and flow.team < @teams.size
+        and has_source_among(old @flows, flow))
+  }
 
   var flows = @flows
   if flows.find_where(other => other.id == flow.id and other.source() == flow.source())
