@@ -45,10 +45,16 @@ pub type Bill {
   claim every team, charge in @teams { is_owed_by(charge, team, @lines) }
 
 pub fn Bill.charged(self) -> Charge {
+  claim result.storage == @teams.sum(team => team.storage)
+  claim result.traffic == @teams.sum(team => team.traffic)
+
   Charge { storage: @teams.sum(team => team.storage), traffic: @teams.sum(team => team.traffic) }
 }
 
 pub fn Bill.idle(self) -> Charge {
+  claim result.storage == @spares.storage + @unused.storage
+  claim result.traffic == @spares.traffic + @unused.traffic
+
   // No team ever pays for the spares.
   claim result.storage >= @spares.storage and result.traffic >= @spares.traffic
 
@@ -57,6 +63,7 @@ pub fn Bill.idle(self) -> Charge {
 
 pub fn Bill.whole(self) -> Charge {
   claim result.storage + result.traffic == @total
+  claim result.storage == @charged().storage + @idle().storage
 
   @charged().plus(@idle())
 }

@@ -70,9 +70,21 @@ pub fn Estimate.of(sheet: Sheet) -> Estimate {
   Estimate { loads, demand, sizing, bill }
 }
 
-pub fn Estimate.stored_by_team(self) -> List<Bytes> { @by_team(load => load.stored) }
+pub fn Estimate.stored_by_team(self) -> List<Bytes> {
+  claim result.size == @bill.teams.size
+  claim every team, bytes in result {
+    bytes == @loads.sum(load => if load.team == team { load.stored } else { 0 })
+  }
+
+  @by_team(load => load.stored)
+}
 
 pub fn Estimate.traffic_by_team(self, hour: Hour) -> List<Bytes> {
+  claim result.size == @bill.teams.size
+  claim every team, bytes in result {
+    bytes == @loads.sum(load => if load.team == team { load.traffic[hour] } else { 0 })
+  }
+
   @by_team(load => load.traffic[hour])
 }
 
