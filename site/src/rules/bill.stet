@@ -3,9 +3,13 @@
 // A server's price is split between its disk and its traffic. A load pays for the fraction of a
 // disk that it fills, and for the fraction of a server's traffic that it takes in the cluster's
 // busiest hour, since that's the hour the servers are bought for. The rest is idle capacity.
-import ./capacity { Limit, Load, Sizing }
-import ./cluster { Cluster }
+import ./capacity { Limit, Load, Sizing, are_in_range, max_flow_bytes, max_sheet_bytes }
+import ./cluster { Cluster, max_price }
+import ./sheet { max_flows }
 import ./units { Bytes, Cents, Hour, Servers }
+
+// The largest flow would cost this much if each of its bytes took a server.
+const max_line_cents: i128 = max_flow_bytes * max_price.units
 
 pub data Charge { storage: Cents = 0, traffic: Cents = 0 }
 
@@ -128,12 +132,17 @@ pub spec fn is_fair_line(
 
 fn price_of(used: Bytes, server_offers: Bytes, server_price: Cents) -> Cents {
   require server_offers > 0
+  proved require used <= max_flow_bytes and server_price <= max_price.units
+  claim never panics
   claim is_fair(result, used, server_offers, server_price)
 
   used * server_price / server_offers
 }
 
 fn price_load(load: Load, hour: Hour, cluster: Cluster, per_server: Charge) -> Line {
+  proved require load.is_in_range() and per_server.storage + per_server.traffic <= max_price.units
+  claim never panics
+  claim max(result.charge.storage, result.charge.traffic) <= max_line_cents
   claim is_fair_line(result, load, hour, cluster, per_server)
 
   storage = price_of(load.stored, cluster.usable_disk(), per_server.storage)
@@ -143,13 +152,23 @@ fn price_load(load: Load, hour: Hour, cluster: Cluster, per_server: Charge) -> L
 
 fn total_by_team(lines: [Line], team_count: Size) -> List<Charge> {
   proved require every line in lines { line.team < team_count }
+  proved require lines.size <= max_flows
+  proved require every line in lines {
+    max(line.charge.storage, line.charge.traffic) <= max_line_cents
+  }
+
+  claim never panics
   claim result.size == team_count
   claim result.sum(team => team.storage) == lines.sum(line => line.charge.storage)
   claim result.sum(team => team.traffic) == lines.sum(line => line.charge.traffic)
   claim every team, charge in result { is_owed_by(charge, team, lines) }
 
   var teams = List.filled(team_count, Charge {})
-  for line in lines { teams[line.team] = teams[line.team].plus(line.charge) }
+  for at, line in lines {
+    invariant every team in teams { max(team.storage, team.traffic) <= at * max_line_cents }
+
+    teams[line.team] = teams[line.team].plus(line.charge)
+  }
 
   teams
 }
@@ -166,6 +185,8 @@ pub fn draw_up(
   proved require sizing.total == sizing.working + cluster.spares
   proved require loads.sum(load => load.stored) <= sizing.working * cluster.usable_disk()
   proved require loads.sum(load => load.traffic[hour]) <= sizing.working * cluster.usable_traffic()
+  proved require sizing.working <= max_sheet_bytes and are_in_range(loads)
+  claim never panics
   claim result.total == sizing.total * cluster.server_price()
   claim result.per_server.storage + result.per_server.traffic == cluster.server_price()
   claim result.spares.storage + result.spares.traffic == cluster.spares * cluster.server_price()
@@ -186,6 +207,8 @@ pub fn draw_up(
     // The same goes for traffic.
     invariant charged.traffic * cluster.usable_traffic()
       <= loads[..at].sum(done => done.traffic[hour]) * per_server.traffic
+
+    invariant max(charged.storage, charged.traffic) <= at * max_line_cents
 
     line = price_load(load, hour, cluster, per_server)
     charged = charged.plus(line.charge)

@@ -1,6 +1,12 @@
 // Adds up what is asked of the cluster, and finds how many servers that takes.
 import ./cluster { Cluster }
+import ./sheet { max_flows }
 import ./units { Bytes, Hour, Hourly, Servers }
+
+// The limits on what can be typed keep one flow, and so a whole sheet, within this many bytes.
+// That's proved, and it's why nothing overflows. No input is tested against these.
+pub const max_flow_bytes: i128 = 100_000_000_000_000_000_000_000
+pub const max_sheet_bytes: i128 = max_flows * max_flow_bytes
 
 // What one stream or reader asks of the cluster. `team` is its owner's position among the teams.
 pub data Load {
@@ -12,11 +18,22 @@ pub data Load {
   daily_bytes: Bytes = 0,
 }
 
+pub spec fn Load.is_in_range(self) -> Bool {
+  @stored <= max_flow_bytes and every bytes in @traffic { bytes <= max_flow_bytes }
+}
+
+pub spec fn are_in_range(loads: [Load]) -> Bool {
+  loads.size <= max_flows and every load in loads { load.is_in_range() }
+}
+
 pub data Demand { stored: Bytes, traffic: Hourly, busiest_hour: Hour, most_copies: Size }
 
 pub fn Demand.peak(self) -> Bytes { @traffic[@busiest_hour] }
 
 pub fn add_up(loads: [Load]) -> Demand {
+  proved require are_in_range(loads)
+  claim never panics
+  claim result.stored <= max_sheet_bytes and result.peak() <= max_sheet_bytes
   claim result.stored == loads.sum(load => load.stored)
   claim every hour in 0..24 {
     result.traffic[hour] == loads.sum(load => load.traffic[hour])
@@ -27,6 +44,7 @@ pub fn add_up(loads: [Load]) -> Demand {
   claim every load in loads { load.copies <= result.most_copies }
   claim result.most_copies == 0 or loads.any(load => load.copies == result.most_copies)
 
+  proof sum_bounds(loads, load => load.stored, 0, max_flow_bytes)
   traffic: Hourly = List.filled_by(24, hour => traffic_at(loads, hour))
   Demand {
     stored: loads.sum(load => load.stored),
@@ -36,7 +54,14 @@ pub fn add_up(loads: [Load]) -> Demand {
   }
 }
 
-pub fn traffic_at(loads: [Load], hour: Hour) -> Bytes { loads.sum(load => load.traffic[hour]) }
+pub fn traffic_at(loads: [Load], hour: Hour) -> Bytes {
+  proved require are_in_range(loads)
+  claim never panics
+  claim result == loads.sum(load => load.traffic[hour]) and result <= max_sheet_bytes
+
+  proof sum_bounds(loads, load => load.traffic[hour], 0, max_flow_bytes)
+  loads.sum(load => load.traffic[hour])
+}
 
 // Of hours that tie, the earliest counts as the busiest.
 fn busiest_hour(traffic: Hourly) -> Hour {
@@ -85,6 +110,9 @@ pub spec fn limit_of(working: Int, demand: Demand, cluster: Cluster) -> Limit {
 }
 
 pub fn size(demand: Demand, cluster: Cluster) -> Sizing {
+  proved require demand.stored <= max_sheet_bytes and demand.peak() <= max_sheet_bytes
+  claim never panics
+  claim result.working <= max_sheet_bytes
   claim result.total == result.working + cluster.spares
   claim can_carry(result.working, demand, cluster)
   claim not can_carry(result.working - 1, demand, cluster)

@@ -13,6 +13,9 @@ pub fn Estimate.of(sheet: Sheet) -> Estimate {
   spec cluster = sheet.cluster
   spec in_service = result.sizing.total - cluster.spares
 
+  // No sheet overflows a number, or leaves idle capacity below zero.
+  claim never panics
+
   // Each flow's load comes from what was typed for it, and for the streams above it.
   claim are_loads_of(result.loads, sheet.flows)
 

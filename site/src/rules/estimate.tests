@@ -33,6 +33,26 @@ test "the largest sheet on the smallest servers doesn't overflow" {
   expect Estimate.of(sheet).bill.total == i128(10_000_000_000) * 24 * 3650 * 9 * 500 * 1_000_000_00
 }
 
+test "the heaviest batches don't overflow" {
+  var sheet = Sheet("Huge", "Depots")
+  sheet.cluster = Cluster { monthly_price: 1_000_000, mb_per_second: 1, traffic_ceiling: 1 }
+  profile = Profile { peak: max_rate, shape: shape_of(:steady) }
+  sheet.put(Flow {
+    id: 0,
+    name: "Feed",
+    team: 0,
+    kind: :feed(Feed { message_bytes: 10_000_000, profile }),
+  })
+
+  reader = Reader { source: 0, reads: 1000, batch: Batch { start: 23, hours: 1 } }
+  for id in 1..500 {
+    sheet.put(Flow { id, name: "Batch", team: 0, kind: :reader(reader) })
+  }
+
+  // Each batch reads 24 of the feed's hours a thousand times, beside the feed's three copies.
+  expect Estimate.of(sheet).demand.peak() == i128(max_rate) * 10_000_000 * (499 * 24 * 1000 + 3)
+}
+
 type Few = Int where 1 <= it <= 5
 type Peak = Int where 0 <= it <= 2_000_000
 

@@ -79,6 +79,7 @@ fn reader_load(team: Size, input: Volume, reader: Reader) -> Load {
 // Returns a flow's load, and the messages that it offers to others.
 fn pass_through(flow: Flow, input: Volume) -> (Load, Volume) {
   claim is_load_of(result.0, flow, input.exact())
+  claim result.0.is_in_range()
   claim result.1.exact() == output_of(flow, input.exact())
 
   match flow.kind {
@@ -99,6 +100,7 @@ pub fn follow(sheet: Sheet) -> List<Load> {
   claim result.size == sheet.flows.size
   claim every at, load in result { load.team == sheet.flows[at].team }
   claim are_loads_of(result, sheet.flows)
+  claim every load in result { load.is_in_range() }
 
   var loads = List<Load>(), outputs = Map<Int, Volume>()
   for at, flow in sheet.flows {

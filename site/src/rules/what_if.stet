@@ -69,6 +69,10 @@ pub fn best_start(sheet: Sheet, flow: Flow, reader: Reader, batch: Batch) -> Hou
     demand_with(copy sheet, flow, :reader(moved)).peak()
   })
 
+  prove every start in 0..24 {
+    peaks[start] == peak_if_start_is(start, sheet, flow, reader, batch)
+  }
+
   var best = batch.start
   for start in 0..24 {
     if peaks[start] < peaks[best] { best = start }
