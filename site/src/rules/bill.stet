@@ -208,6 +208,7 @@ pub fn draw_up(
     invariant charged.traffic * cluster.usable_traffic()
       <= loads[..at].sum(done => done.traffic[hour]) * per_server.traffic
 
+    // This shows that the sums don't overflow.
     invariant max(charged.storage, charged.traffic) <= at * max_line_cents
 
     line = price_load(load, hour, cluster, per_server)

@@ -113,7 +113,9 @@ pub fn follow(sheet: Sheet) -> List<Load> {
       silence
     }
 
+    // The lookup finds what usage.stet finds by searching back through the earlier flows.
     prove input.exact() == messages_in(sheet.flows[..at], flow.source())
+
     (load, output) = pass_through(flow, input)
     loads.push(load)
     outputs[flow.id] = output

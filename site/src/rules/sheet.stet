@@ -101,6 +101,8 @@ pub fn Sheet.without(self, ids: [Int]) -> Sheet {
 
     spec before = kept
     if not ids.has(flow.id) and can_follow(kept, flow) { kept.push(flow) }
+
+    // Ids are unique, so keeping this flow doesn't change which of the earlier ones count as kept.
     proof filter_same(@flows[..at], done => has_id(before, done.id), done => has_id(kept, done.id))
   }
 
