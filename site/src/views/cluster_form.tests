@@ -28,6 +28,7 @@ test "the limit moves between traffic, disk and the copies" {
 test "the way of charging moves money between teams, and leaves the bill alone" {
   tab = open_tab("/")
   enter(tab, "Disk's part of the price %", "100")
+  expect text_of(tab, ".fields output") == "0%"
 
   // Depots stores 7.128 TB, at $640 for 3 TB.
   expect tab.texts(css("#bill .amount"))[0] == "$1,520.64"

@@ -48,6 +48,7 @@ test "a saved file opens in another browser, and a damaged one is refused" {
   expect other.is_visible("That file isn't a sheet that this page can read.")
   other.drop_files(css(".drop-zone"), ["good.json"])
   expect total(other) == "10 servers · $6,400.00"
+  expect other.stored(:local, "sheet") == tab.stored(:local, "sheet")
 }
 
 test "a link carries the sheet, and is opened only once" {
@@ -60,6 +61,7 @@ test "a link carries the sheet, and is opened only once" {
   other = open_tab("/#{link.cut('#').1 else ""}", browser: "colleague")
   wait(1s)
   expect total(other) == "10 servers · $6,400.00"
+  expect other.stored(:local, "sheet") == tab.stored(:local, "sheet")
   enter(other, "Spare servers", "4")
   other.reload()
   expect other.value("Spare servers") == "4" and not other.is_visible("Replace")
