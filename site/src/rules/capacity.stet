@@ -117,6 +117,8 @@ pub fn size(demand: Demand, cluster: Cluster) -> Sizing {
   claim can_carry(result.working, demand, cluster)
   claim not can_carry(result.working - 1, demand, cluster)
   claim result.limit() == limit_of(result.working, demand, cluster)
+  claim result.for_disk == servers_for(demand.stored, cluster.usable_disk())
+  claim result.for_traffic == servers_for(demand.peak(), cluster.usable_traffic())
 
   for_disk = servers_for(demand.stored, cluster.usable_disk())
   for_traffic = servers_for(demand.peak(), cluster.usable_traffic())

@@ -43,6 +43,7 @@ pub fn Estimate.of(sheet: Sheet) -> Estimate {
 
   // Nobody buys a server that they could do without.
   claim not can_carry(in_service - 1, result.demand, cluster)
+  claim result.sizing == size(result.demand, cluster)
   claim result.sizing.limit() == limit_of(in_service, result.demand, cluster)
 
   // The bill is for all the servers. Its type claims that the teams and idle capacity add up to it.
