@@ -8,10 +8,10 @@ pub fn parse(typed: Str) -> Int? {
   if text.strip_suffix("k") is some(amount) { return scaled(amount, 1000) }
   if text.strip_suffix("m") is some(amount) { return scaled(amount, 1_000_000) }
 
-  // A comma has to set off thousands, so that a decimal comma, as in 1,5, isn't read as 15.
-  groups = text.split(',').list()
-  if groups[1..].any(group => group.size != 3) { return none }
-  groups.join("").to_int()
+  // A comma has to set off thousands, so that a decimal comma, as in 1,5 or 0,500, isn't dropped.
+  number = try text.replace(",", "").to_int()
+  if text.has(',') and text != number.with_commas() { return none }
+  number
 }
 
 fn scaled(amount: Str, unit: Int) -> Int? {
