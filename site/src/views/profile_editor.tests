@@ -46,6 +46,14 @@ test "pasted rates are used exactly, and a list that's one short is kept for men
   expect tab.count(css("details .danger")) == 0
 }
 
+test "rates that can't be read aren't dropped in silence by Done" {
+  tab = open_feed(open_tab("/"))
+  tab.type(rates_field, "Messages\n" + "900m\n".repeat(24))
+  tab.click("Done")
+  expect total(tab) == example_total
+  expect text_of(tab, ".toasts").contains("The hourly rates weren't changed.")
+}
+
 test "pasted rates are scaled when the peak is lowered" {
   tab = open_feed(open_tab("/"))
   tab.type(rates_field, "1m\n".repeat(23) + "2m")
