@@ -1,11 +1,14 @@
 // Shapes a feed's day: by a pattern, by drawing it, or by typing each hour's rate.
 import icons { Icon }
+import widgets/toasts
 import ../rules/profile { Pattern, Profile, shape_of }
 import ../state
 import ../stroke { Point, Stroke, chart_top }
 import ../typed_count
 import ../words
 import ./parts { HourAxis, percent_of }
+
+const rates_advice = "Give 24 whole numbers of up to 10 billion, one for each hour from midnight."
 
 pub view ProfileEditor(profile: Profile, on.edit: Profile) {
   live pattern: Pattern? = Pattern.all.first_where(choice => shape_of(choice) == profile.shape)
@@ -92,7 +95,11 @@ view TypedRates(profile: Profile, on.edit: Profile) {
   fn enter(typed: Str) {
     rates = typed_count.parse_rates(typed)
     @unread = if rates is none { typed } else { none }
-    if rates is some(day) { on.edit(Profile.of(day)) }
+    match rates {
+      some(day) => on.edit(Profile.of(day))
+      // The click that left the field may also close the editor, and hide what's written under it.
+      none => toasts.show("The hourly rates weren't changed. {rates_advice}", kind: :warning)
+    }
   }
 
   task forget_unread {
@@ -108,10 +115,6 @@ view TypedRates(profile: Profile, on.edit: Profile) {
       value={@unread else @saved}
       on.change={enter(value)}
     ></textarea>
-    if @unread is not none {
-      <small class="danger" role="alert">
-        "Give 24 whole numbers of up to 10 billion, one for each hour from midnight."
-      </small>
-    }
+    if @unread is not none { <small class="danger">{rates_advice}</small> }
   </details>
 }
