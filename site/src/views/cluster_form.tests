@@ -66,3 +66,10 @@ test "a price that makes no sense changes nothing, and a free server is allowed"
   enter(tab, "Price of a server $/month", "0")
   expect total(tab) == "9 servers · $0.00"
 }
+
+test "a price of 1.2k isn't taken for $1.20" {
+  tab = open_tab("/")
+  tab.type("Price of a server $/month", "1.2k")
+  tab.focus("Spare servers")
+  expect total(tab) == example_total
+}
