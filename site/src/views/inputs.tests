@@ -1,7 +1,11 @@
-import test_tabs { css, open_tab, role }
+import test_tabs { BrowserTab, css, open_tab, role }
 import ../steps { pick, text_of }
 
 with test_tabs
+
+fn shows_a_warning(tab: BrowserTab) -> Bool {
+  text_of(tab, ".toasts") != "" or tab.is_visible(role(:alert))
+}
 
 test "however a field is left, an entry that's turned down changes nothing, and the page says so" {
   (card, label, typed) = each(
@@ -16,11 +20,30 @@ test "however a field is left, an entry that's turned down changes nothing, and 
   tab = open_tab("/")
   if card != "" { pick(tab, card) }
   if card == "Truck pings" { tab.click("Type or paste each hour's rate") }
-  expect text_of(tab, ".toasts") == "" and not tab.is_visible(role(:alert))
+  expect not shows_a_warning(tab)
 
   // The first way out leaves the field where it is, and the others take it away.
   tab.type(label, typed)
   tab.click(each(css("#peaks"), css("#flow-2"), if card == "" { "Teams" } else { "Done" }))
-  expect text_of(tab, ".toasts") != "" or tab.is_visible(role(:alert))
+  expect shows_a_warning(tab)
   expect tab.is_disabled("Undo")
+}
+
+test "a letter after a number is understood or turned down, and never dropped" {
+  (card, label) = each(
+    ("", "Price of a server $/month"),
+    ("", "Spare servers"),
+    ("Late parcels", "Messages kept %"),
+    ("Late parcels", "Days kept"),
+  )
+  (typed, meant) = each(("1k", "1000"), ("3m", "3000000"), ("5e", "nothing"), ("7x", "nothing"))
+  tab = open_tab("/")
+  if card != "" { pick(tab, card) }
+  tab.type(label, typed)
+  tab.click(css("#peaks"))
+  if tab.is_disabled("Undo") {
+    expect shows_a_warning(tab)
+  } else {
+    expect tab.value(label).replace(",", "") == meant
+  }
 }
