@@ -1,5 +1,5 @@
 // The settings for the servers, and for how their price is shared out.
-import ../rules/cluster { max_price, max_rating, max_spares }
+import ../rules/cluster { max_rating, max_spares }
 import ../state { change }
 import ./inputs { CountField, Field, Switch }
 
@@ -9,10 +9,7 @@ pub view ClusterForm() {
   <div class="fields">
     <Field label="Price of a server" unit="$/month">
       <input
-        type="number"
-        min="0"
-        max="{max_price}"
-        step="0.01"
+        inputmode="decimal"
         value={cluster.monthly_price}
         on.change={change(it => it.cluster.monthly_price = value)}
       />

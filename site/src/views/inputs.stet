@@ -1,4 +1,5 @@
 // Fields that take effect at Enter or when they're left, so that half a number is never saved.
+// No field has type="number", since a browser drops its letters, and would take 1.2k for 1.2.
 import unicode
 import widgets/toasts
 import ../rules/flow { Name, max_name_length }

@@ -72,10 +72,7 @@ view FeedFields(feed: Feed, on.edit: Feed) {
 view FilterFields(filter: Filter, on.edit: Filter) {
   <Field label="Messages kept" unit="%">
     <input
-      type="number"
-      min="0"
-      max="100"
-      step="0.01"
+      inputmode="decimal"
       value={filter.percent_kept}
       on.change={on.edit(Filter { ..filter, percent_kept: value })}
     />
