@@ -1,3 +1,4 @@
+import codec
 import test_tabs { BrowserTab, css, open_tab, wait }
 import ../steps { enter, example_total, text_of, total }
 
@@ -76,6 +77,15 @@ test "a link that was cut short says so" {
   wait(1s)
   expect tab.is_visible("That link is damaged. It may have been cut short.")
   expect total(tab) == example_total
+}
+
+test "a link with thousands of teams is refused, and isn't saved" {
+  teams = List<Text>.filled_by(2000, team => `"` + "Team {team}" + `"`).join(",")
+  sheet = `{"title":"Crowd","cluster":{},"flows":[],"teams":[` + teams + "]}"
+  tab = open_tab("/#sheet={codec.base64_url(sheet)}")
+  wait(1s)
+  expect tab.value("Sheet title") == "Parcel network" and tab.stored(:local, "sheet") is none
+  expect text_of(tab, ".toasts").starts_with("That link is damaged.")
 }
 
 test "the CSV has the bill's figures" {
