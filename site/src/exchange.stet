@@ -2,7 +2,7 @@
 import codec
 import csv
 import json
-import ./rules/sheet { Sheet }
+import ./rules/sheet { Sheet, max_teams }
 import ./statement { Entry }
 
 const link_prefix = "sheet="
@@ -13,6 +13,8 @@ pub fn to_fragment(sheet: Sheet) -> Text { "{link_prefix}{codec.base64_url(json.
 pub fn is_sheet_fragment(fragment: Str) -> Bool { fragment.starts_with(link_prefix) }
 
 pub fn from_fragment(fragment: Str) -> Sheet? {
+  claim if result is some(sheet) { sheet.teams.size <= max_teams }
+
   bytes = try codec.from_base64_exact(try fragment.strip_prefix(link_prefix), codec.base64_url_safe)
   json.try_decode<Sheet>(try bytes.utf8())
 }

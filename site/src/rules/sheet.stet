@@ -8,6 +8,10 @@ import ./flow { Flow, Name }
 // come from a stranger's file.
 pub const max_flows = 500
 
+// The page draws each team in every hour, so thousands would freeze it. This is enough for each
+// flow to have its own. It's checked where teams come in, so that any saved sheet can still be read.
+pub const max_teams = max_flows
+
 pub type Sheet {
   pub title: Name,
   pub cluster: Cluster,
@@ -176,6 +180,8 @@ fn Sheet.team_named(self, name: Str) -> Size? {
 }
 
 pub fn Sheet.add_team(edit self, name: Name) {
+  claim if succeeds { @teams.size <= max_teams }
+
   if @team_named(name) is not none { fail Refusal.name_taken }
   @teams.push(name)
 }

@@ -1,5 +1,6 @@
 import codec
 import test_tabs { BrowserTab, css, open_tab, wait }
+import ../rules/flow { Flow }
 import ../steps { enter, example_total, text_of, total }
 
 with test_tabs
@@ -79,13 +80,37 @@ test "a link that was cut short says so" {
   expect total(tab) == example_total
 }
 
+fn crowded_sheet(team_count: Size, flow_count: Size) -> Text {
+  teams = List<Text>.filled_by(team_count, team => "Team {team}")
+  feed = example.parcel_network().flows[0]
+  flows = List.filled_by(flow_count, id => Flow { ..feed, id })
+  lists = "\"teams\":{json.encode(teams)},\"flows\":{json.encode(flows)}"
+  `{"title":"Crowd","cluster":{},` + lists + "}"
+}
+
 test "a link with thousands of teams is refused, and isn't saved" {
-  teams = List<Text>.filled_by(2000, team => `"` + "Team {team}" + `"`).join(",")
-  sheet = `{"title":"Crowd","cluster":{},"flows":[],"teams":[` + teams + "]}"
-  tab = open_tab("/#sheet={codec.base64_url(sheet)}")
+  tab = open_tab("/#sheet={codec.base64_url(crowded_sheet(2000, 0))}")
   wait(1s)
   expect tab.value("Sheet title") == "Parcel network" and tab.stored(:local, "sheet") is none
   expect text_of(tab, ".toasts").starts_with("That link is damaged.")
+}
+
+test "a file or a link opens with 500 teams and 500 flows, and with no more of either" {
+  set_time_limit(120s)
+  (teams, flows, title) =
+    each((500, 500, "Crowd"), (501, 0, "Parcel network"), (1, 501, "Parcel network"))
+  sheet = crowded_sheet(teams, flows)
+  tab = open_tab("/")
+  if each("file", "link") == "file" {
+    tab.add_file("crowd.json", "application/json", sheet.bytes)
+    choose(tab, "Open a file")
+    tab.type(css("input[type=file]"), "crowd.json")
+  } else {
+    tab.visit("/#sheet={codec.base64_url(sheet)}")
+  }
+
+  wait(1s)
+  expect tab.value("Sheet title") == title
 }
 
 test "the CSV has the bill's figures" {
