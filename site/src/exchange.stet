@@ -7,6 +7,14 @@ import ./statement { Entry }
 
 const link_prefix = "sheet="
 
+// Reads a sheet that may have come from a stranger.
+pub fn from_json(text: Str) -> Sheet? {
+  claim if result is some(sheet) { sheet.teams.size <= max_teams }
+
+  sheet = try json.try_decode<Sheet>(text)
+  if sheet.teams.size > max_teams { none } else { sheet }
+}
+
 // This goes after the address's #, which a browser doesn't send to the site.
 pub fn to_fragment(sheet: Sheet) -> Text { "{link_prefix}{codec.base64_url(json.encode(sheet))}" }
 
@@ -16,7 +24,7 @@ pub fn from_fragment(fragment: Str) -> Sheet? {
   claim if result is some(sheet) { sheet.teams.size <= max_teams }
 
   bytes = try codec.from_base64_exact(try fragment.strip_prefix(link_prefix), codec.base64_url_safe)
-  json.try_decode<Sheet>(try bytes.utf8())
+  from_json(try bytes.utf8())
 }
 
 fn plain_dollars(cents: i128) -> Text { "{cents / 100}.{Int(cents % 100).zero_pad(2)}" }

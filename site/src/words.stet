@@ -1,6 +1,6 @@
 // How figures are written on the page.
 import ./rules/flow { Keeping, Kind }
-import ./rules/sheet { Refusal, max_flows }
+import ./rules/sheet { Refusal, max_flows, max_teams }
 import ./rules/units { Bytes, Hour, Servers, seconds_per_hour }
 
 pub fn count(number: i128) -> Text {
@@ -79,6 +79,7 @@ pub fn refusal(reason: Refusal) -> Text {
     :no_such_source => "That stream can't be read from here."
     :no_such_team => "That team is no longer on the sheet."
     :name_taken => "There's already a team with that name."
+    :too_many_teams => "A sheet holds up to {max_teams} teams."
     :team_in_use => "Give this team's streams and readers to another team first."
     :last_team => "A sheet needs at least one team."
   }

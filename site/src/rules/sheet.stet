@@ -8,8 +8,8 @@ import ./flow { Flow, Name }
 // come from a stranger's file.
 pub const max_flows = 500
 
-// The page draws each team in every hour, so thousands would freeze it. This is enough for each
-// flow to have its own. It's checked where teams come in, so that any saved sheet can still be read.
+// The page draws each team in every hour, so thousands would freeze it. This lets each flow have
+// its own. It's checked where teams come in, and not by the type, so that no saved sheet is lost.
 pub const max_teams = max_flows
 
 pub type Sheet {
@@ -26,7 +26,14 @@ pub type Sheet {
 
 pub Sheet is Json
 
-pub type Refusal = full | no_such_source | no_such_team | name_taken | team_in_use | last_team
+pub type Refusal =
+  | full
+  | no_such_source
+  | no_such_team
+  | name_taken
+  | too_many_teams
+  | team_in_use
+  | last_team
 
 fn can_follow(earlier: [Flow], flow: Flow) -> Bool {
   earlier.all(other => other.id != flow.id) and has_source_among(earlier, flow)
@@ -183,6 +190,7 @@ pub fn Sheet.add_team(edit self, name: Name) {
   claim if succeeds { @teams.size <= max_teams }
 
   if @team_named(name) is not none { fail Refusal.name_taken }
+  if @teams.size >= max_teams { fail Refusal.too_many_teams }
   @teams.push(name)
 }
 

@@ -94,3 +94,9 @@ test "a full sheet takes no more flows, but can still be edited" {
   expect sheet.put(feed(500)) fails Refusal.full
   sheet.put(feed(7))
 }
+
+test "a sheet takes its 500th team, and no more" {
+  var sheet = Sheet { ..Sheet("Test", "Depots"), teams: List.filled_by(499, team => "{team}") }
+  sheet.add_team("Fleet")
+  expect sheet.add_team("Legal") fails Refusal.too_many_teams
+}

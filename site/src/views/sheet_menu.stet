@@ -80,7 +80,7 @@ action open_file(file: File) {
   skip if running
 
   text = if Files.size(file) <= max_file_bytes { await Files.read_text(file) } else { none }
-  sheet = json.try_decode<Sheet>(text else "")
+  sheet = exchange.from_json(text else "")
     else return toasts.show("That file isn't a sheet that this page can read.", kind: :error)
   @is_choosing_file = false
   open_sheet(sheet)
