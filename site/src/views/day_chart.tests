@@ -35,3 +35,11 @@ test "the grid lines are on the same scale as the bars" {
   expect tab.attribute(css(".grid-line:nth-child(1)"), "style") == "bottom: 100%;"
   expect tab.attribute(css(".grid-line:nth-child(2)"), "style") == "bottom: 71.43%;"
 }
+
+test "the keyboard can read an hour other than the busiest" {
+  tab = open_tab("/")
+  tab.focus(css("#flow-11"))
+  tab.press("tab")
+  tab.press("right")
+  expect tab.texts(css(".readout strong")) == ["17:00 · 266 MB/s"]
+}
