@@ -43,3 +43,21 @@ test "the keyboard can read an hour other than the busiest" {
   tab.press("right")
   expect tab.texts(css(".readout strong")) == ["17:00 · 266 MB/s"]
 }
+
+test "the arrow keys show what the pointer shows, for every hour and round midnight" {
+  (key, step) = each(("right", 1), ("left", -1))
+  (by_key, by_pointer) = (open_tab("/"), open_tab("/"))
+  by_key.focus(css("#flow-11"))
+  by_key.press("tab")
+  hours = List.filled_by(24, presses => (16 + (presses + 1) * step).floor_mod(24))
+  for hour in hours {
+    by_key.press(key)
+    by_pointer.hover(css(`.hour[aria-label^="` + hour.zero_pad(2) + `"]`))
+    expect by_key.texts(css(".readout > *")) == by_pointer.texts(css(".readout > *"))
+  }
+
+  // Leaving the chart goes back to the busiest hour, as it does for the pointer.
+  by_key.press(key)
+  by_key.press("tab")
+  expect by_key.texts(css(".readout strong")) == ["16:00 · 267 MB/s"]
+}
