@@ -15,6 +15,8 @@ pub view DayChart() {
   var pointed: Hour? = none
   live shown = @pointed else @demand.busiest_hour
 
+  fn step(hours: Int) { @pointed = (@shown + hours).floor_mod(24) }
+
   <section class="panel screen-only" aria-label="Traffic by the hour">
     <header>
       <hgroup>
@@ -23,7 +25,16 @@ pub view DayChart() {
       </hgroup>
     </header>
     <div class="chart" hidden={@demand.peak() == 0}>
-      <div class="plot" on.pointerleave={if not event.touch { @pointed = none }}>
+      <div
+        class="plot"
+        role="group"
+        aria-label="Hours of the day, which the left and right arrows step through"
+        tabindex="0"
+        on.keydown.left.prevent={step(-1)}
+        on.keydown.right.prevent={step(1)}
+        on.blur={@pointed = none}
+        on.pointerleave={if not event.touch { @pointed = none }}
+      >
         for servers in grid_lines(@needed) key "{servers}" {
           <div class="grid-line" style.bottom="{percent_of(servers, @needed)}%">
             <span>
@@ -37,7 +48,9 @@ pub view DayChart() {
       </div>
       <HourAxis/>
     </div>
-    if @demand.peak() > 0 { <Readout hour={@shown}/> }
+    if @demand.peak() > 0 {
+      <Readout hour={@shown} aria-live={if @pointed is none { "off" } else { "polite" }}/>
+    }
   </section>
 }
 
@@ -78,8 +91,8 @@ view Column(hour: Hour, ...div) {
   </div>
 }
 
-view Readout(hour: Hour) {
-  <p class="legend readout">
+view Readout(hour: Hour, ...p) {
+  <p class="legend readout" ...>
     <strong>"{words.clock(hour)} · {words.speed(@demand.traffic[hour])}"</strong>
     for team, bytes in state.figures.traffic_by_team(hour) key team {
       <TeamName team={team} name="{state.sheet.teams[team]} {words.speed(bytes)}"/>
