@@ -1,4 +1,5 @@
 import test_tabs { css, open_tab }
+import ../steps { enter }
 
 with test_tabs
 
@@ -25,4 +26,16 @@ test "the gauges show each team's part of the working servers" {
 
 test "each server takes an equal part of the row" {
   expect open_tab("/").count(css(`.unit[style="width: 11.11%;"]`)) == 9
+}
+
+test "one copy of a silent feed is spoken of in the singular" {
+  tab = open_tab("/")
+  tab.click("Sheet")
+  tab.click("Start a blank sheet")
+  tab.click("Add a feed")
+  enter(tab, "Messages at its peak /h", "0")
+  enter(tab, "Copies", "1")
+  expect tab.texts(css("#reason")) == [
+    "The copies set the count. The load would fit on fewer, but a stream with 1 copy needs 1 server.",
+  ]
 }
