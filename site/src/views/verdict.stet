@@ -66,7 +66,7 @@ fn explain(figures: Estimate) -> (Text, Text) {
     :both => ("Disk space and the busiest hour both set the count.", "Each needs {needed}.")
     :copies => (
       "The copies set the count.",
-      "The load would fit on fewer, but {sizing.working} copies of a stream need {needed}.",
+      "The load would fit on fewer, but a stream with {figures.demand.most_copies.with_noun("copy", "copies")} needs {needed}.",
     )
     :nothing => ("There's nothing to carry yet.", "Any servers here are spares.")
   }
