@@ -25,7 +25,8 @@ pub fn Estimate.of(sheet: Sheet) -> Estimate {
     traffic == result.loads.sum(load => load.traffic[hour]) and traffic <= result.demand.peak()
   }
 
-  // Of hours that tie, it's the earliest.
+  // The peak is that hour's own traffic. Of hours that tie, it's the earliest.
+  claim result.demand.peak() == result.loads.sum(load => load.traffic[result.demand.busiest_hour])
   claim every hour in 0..result.demand.busiest_hour {
     result.demand.traffic[hour] < result.demand.peak()
   }

@@ -90,7 +90,7 @@ pub spec fn has_lost_source(kept: [Flow], flow: Flow) -> Bool {
 
 // Leaves out the flows that have these ids, and all that depend on them.
 pub fn Sheet.without(self, ids: [Int]) -> Sheet {
-  claim result.teams == @teams and result.cluster == @cluster
+  claim result.title == @title and result.teams == @teams and result.cluster == @cluster
   claim every flow in result.flows { @flows.has(flow) and not ids.has(flow.id) }
 
   // Nothing else goes, and the rest stay in order.
@@ -188,6 +188,8 @@ fn Sheet.team_named(self, name: Str) -> Size? {
 
 pub fn Sheet.add_team(edit self, name: Name) {
   claim if succeeds { @teams.size <= max_teams }
+  claim @teams == if succeeds { old @teams + [name] } else { old @teams }
+  claim identical(self, Sheet { ..old self, teams: @teams })
 
   if @team_named(name) is not none { fail Refusal.name_taken }
   if @teams.size >= max_teams { fail Refusal.too_many_teams }
@@ -195,6 +197,9 @@ pub fn Sheet.add_team(edit self, name: Name) {
 }
 
 pub fn Sheet.rename_team(edit self, team: Size, name: Name) {
+  claim @teams == if succeeds { (old @teams).with_item_at(team, name) } else { old @teams }
+  claim identical(self, Sheet { ..old self, teams: @teams })
+
   if team >= @teams.size { fail Refusal.no_such_team }
   if @team_named(name) is some(other) and other != team { fail Refusal.name_taken }
   @teams[team] = name
@@ -204,6 +209,12 @@ pub fn Sheet.remove_team(edit self, team: Size) {
   // The later teams move up, and no flow changes hands.
   claim @flows.size == old @flows.size
   claim every at, flow in old @flows { @teams[@flows[at].team] == (old @teams)[flow.team] }
+
+  // That team goes, and nothing else changes.
+  claim if fails { identical(self, old self) }
+  claim if succeeds { @teams == (old @teams)[..team] + (old @teams)[team + 1..] }
+  claim every at, flow in old @flows { @flows[at] == Flow { ..flow, team: @flows[at].team } }
+  claim identical(self, Sheet { ..old self, teams: @teams, flows: @flows })
 
   if team >= @teams.size { fail Refusal.no_such_team }
   if @flows.any(flow => flow.team == team) { fail Refusal.team_in_use }
