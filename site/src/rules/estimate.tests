@@ -1,7 +1,9 @@
+import ./bill { Charge }
 import ./cluster { Cluster }
 import ./example
 import ./flow { Batch, Feed, Filter, Flow, Keeping, Kind, Portion, Reader }
 import ./profile { Pattern, Profile, Rate, Rates, max_rate, shape_of }
+import ./samples { night_and_day }
 
 test "the example comes to the figures that were worked out separately" {
   estimate = Estimate.of(example.parcel_network())
@@ -10,6 +12,14 @@ test "the example comes to the figures that were worked out separately" {
   expect estimate.sizing == Sizing { for_disk: 6, for_traffic: 7, working: 7, total: 9 }
   expect estimate.bill.teams.map(team => team.total()) == [1039_47, 1417_82, 608_42, 836_77]
   expect estimate.bill.idle().total() == 1857_52
+}
+
+test "equal feeds that peak at different hours pay the same, and one message doesn't swap that" {
+  bill = Estimate.of(night_and_day(504_000_000)).bill
+  expect bill.teams == List.filled(2, Charge { storage: 161_28, traffic: 1600_00 })
+  expect (bill.idle().total(), bill.total) == (4157_44, 7680_00)
+  expect Estimate.of(night_and_day(503_999_999)).bill.teams.map(team => team.total())
+    == [1761_28, 1761_26]
 }
 
 test "the largest sheet on the smallest servers doesn't overflow" {
