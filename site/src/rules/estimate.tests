@@ -187,3 +187,66 @@ test "matches a plain model, which buys one server at a time" (steps: List<Step>
 
   expect estimate.sizing.total == servers + 2
 }
+
+fn moved_later(flow: Flow, hours: Hour) -> Flow {
+  kind: Kind = match flow.kind {
+    :feed(feed) => :feed(Feed { ..feed, profile: feed.profile.shifted(hours) })
+    :filter(_) => flow.kind
+    :reader(reader) => :reader(Reader {
+      ..reader,
+      batch: reader.batch.map(batch => Batch { ..batch, start: (batch.start + hours) % 24 }),
+    })
+  }
+
+  Flow { ..flow, kind }
+}
+
+// Gives a second team the same flows, 12 hours later, so that every hour ties with another.
+fn with_twins(take sheet: Sheet) -> Sheet {
+  offset = (sheet.flows.last()?.id else 0) + 1
+  sheet.add_team("Twins")
+  for flow in sheet.flows.map(original => moved_later(original, 12)) {
+    kind: Kind = match flow.kind {
+      :feed(_) => flow.kind
+      :filter(filter) => :filter(Filter { ..filter, source: filter.source + offset })
+      :reader(reader) => :reader(Reader { ..reader, source: reader.source + offset })
+    }
+
+    sheet.put(Flow { ..flow, id: flow.id + offset, team: 1, kind })
+  }
+
+  sheet
+}
+
+test "teams that differ only in the time of day pay the same" (steps: List<Step>) {
+  teams = Estimate.of(with_twins(build(steps))).bill.teams
+  expect teams[0] == teams[1]
+}
+
+test "moving every feed and batch later changes no charge" (steps: List<Step>, hours: Hour) {
+  sheet = if each("tied", "as drawn") == "tied" { with_twins(build(steps)) } else { build(steps) }
+  var later = copy sheet
+  for flow in sheet.flows { later.put(moved_later(flow, hours)) }
+
+  expect Estimate.of(later).bill.lines == Estimate.of(sheet).bill.lines
+}
+
+test "one more byte, in any hour, moves no charge by a fortieth of what traffic costs" (
+  steps: List<Step>,
+  hour: Hour,
+) {
+  var sheet = with_twins(build(steps))
+  before = Estimate.of(sheet)
+
+  // On a quieter sheet, a byte is more than the 0.01% that hours are compared to.
+  if before.demand.peak() < 10_000 { return }
+  profile = Profile.of(List.filled_by(24, other => if other == hour { 1 } else { 0 }))
+  byte = Feed { message_bytes: 1, profile, keeping: Keeping { copies: 1 } }
+  sheet.put(Flow { id: sheet.unused_id(), name: "Byte", team: 0, kind: :feed(byte) })
+
+  after = Estimate.of(sheet).bill
+  cost = before.sizing.for_traffic * before.bill.per_server.traffic
+  for at, line in before.bill.lines {
+    expect (after.lines[at].charge.traffic - line.charge.traffic).abs() * 40 <= cost
+  }
+}
