@@ -1,5 +1,13 @@
 // Steps and readings that many page tests share.
-import test_tabs { BrowserTab, css }
+import json
+import test_tabs { BrowserTab, css, open_tab }
+import ./rules/sheet { Sheet }
+
+pub fn open_with(sheet: Sheet) -> BrowserTab {
+  tab = open_tab("/")
+  tab.store(:local, "sheet", json.encode(sheet))
+  tab
+}
 
 pub fn enter(tab: BrowserTab, label: Str, text: Str) {
   tab.type(label, text)

@@ -1,4 +1,5 @@
 // How figures are written on the page.
+import ./rules/busy_hours { Weight }
 import ./rules/flow { Keeping, Kind }
 import ./rules/sheet { Refusal, max_flows, max_teams }
 import ./rules/units { Bytes, Hour, Servers, seconds_per_hour }
@@ -47,6 +48,8 @@ pub fn speed(bytes_per_hour: Bytes) -> Text {
 }
 
 pub fn clock(hour: Hour) -> Text { "{hour.zero_pad(2)}:00" }
+
+pub fn weighted_hour(hour: Hour, weight: Weight) -> Text { "{clock(hour)} ({F64(weight) / 100.0})" }
 
 fn kept(keeping: Keeping) -> Text {
   "{keeping.days.with_noun("day", "days")} × {keeping.copies.with_noun("copy", "copies")}"

@@ -1,12 +1,13 @@
 // Divides the price of the servers among those who use them.
 //
 // A server's price is split between its disk and its traffic. A load pays for the fraction of a
-// disk that it fills, and for the fraction of a server's traffic that it takes in the cluster's
-// busiest hour, since that's the hour the servers are bought for. The rest is idle capacity.
+// disk that it fills, and for the fraction of a server's traffic that it takes, on average, in the
+// cluster's busy hours. The rest is idle capacity.
+import ./busy_hours { Weights, averages_fit, busy_average, is_busy_average, weighted_sum }
 import ./capacity { Limit, Load, Sizing, are_in_range, max_flow_bytes, max_sheet_bytes }
 import ./cluster { Cluster, max_price }
 import ./sheet { max_flows }
-import ./units { Bytes, Cents, Hour, Servers }
+import ./units { Bytes, Cents, Servers }
 
 // The largest flow would cost this much if each of its bytes took a server.
 const max_line_cents: i128 = max_flow_bytes * max_price.units
@@ -23,7 +24,8 @@ fn Charge.times(self, servers: Servers) -> Charge {
   Charge { storage: @storage * servers, traffic: @traffic * servers }
 }
 
-pub data Line { team: Size, charge: Charge }
+// `charged_traffic` is the bytes an hour that the traffic charge is for.
+pub data Line { team: Size, charged_traffic: Bytes, charge: Charge }
 
 spec fn is_owed_by(charge: Charge, team: Int, lines: [Line]) -> Bool {
   charge.storage == lines.sum(line => if line.team == team { line.charge.storage } else { 0 })
@@ -34,6 +36,7 @@ spec fn is_owed_by(charge: Charge, team: Int, lines: [Line]) -> Bool {
 pub type Bill {
   pub readonly total: Cents,
   pub readonly per_server: Charge,
+  pub readonly weights: Weights,
   pub readonly lines: List<Line>,
   pub readonly teams: List<Charge>,
   pub readonly spares: Charge,
@@ -116,15 +119,16 @@ spec fn is_fair(charge: Int, used: Int, server_offers: Int, server_price: Int) -
 pub spec fn is_fair_line(
   line: Line,
   load: Load,
-  hour: Hour,
+  weights: Weights,
   cluster: Cluster,
   per_server: Charge,
 ) -> Bool {
   line.team == load.team
     and is_fair(line.charge.storage, load.stored, cluster.usable_disk(), per_server.storage)
+    and is_busy_average(line.charged_traffic, load.traffic, weights)
     and is_fair(
       line.charge.traffic,
-      load.traffic[hour],
+      line.charged_traffic,
       cluster.usable_traffic(),
       per_server.traffic,
     )
@@ -139,15 +143,16 @@ fn price_of(used: Bytes, server_offers: Bytes, server_price: Cents) -> Cents {
   used * server_price / server_offers
 }
 
-fn price_load(load: Load, hour: Hour, cluster: Cluster, per_server: Charge) -> Line {
+fn price_load(load: Load, weights: Weights, cluster: Cluster, per_server: Charge) -> Line {
   proved require load.is_in_range() and per_server.storage + per_server.traffic <= max_price.units
   claim never panics
   claim max(result.charge.storage, result.charge.traffic) <= max_line_cents
-  claim is_fair_line(result, load, hour, cluster, per_server)
+  claim is_fair_line(result, load, weights, cluster, per_server)
 
+  charged_traffic = busy_average(load.traffic, weights)
   storage = price_of(load.stored, cluster.usable_disk(), per_server.storage)
-  traffic = price_of(load.traffic[hour], cluster.usable_traffic(), per_server.traffic)
-  Line { team: load.team, charge: Charge { storage, traffic } }
+  traffic = price_of(charged_traffic, cluster.usable_traffic(), per_server.traffic)
+  Line { team: load.team, charged_traffic, charge: Charge { storage, traffic } }
 }
 
 fn total_by_team(lines: [Line], team_count: Size) -> List<Charge> {
@@ -173,18 +178,20 @@ fn total_by_team(lines: [Line], team_count: Size) -> List<Charge> {
   teams
 }
 
-// `hour` is the cluster's busiest.
 pub fn draw_up(
   loads: [Load],
   team_count: Size,
-  hour: Hour,
+  weights: Weights,
   sizing: Sizing,
   cluster: Cluster,
 ) -> Bill {
   proved require every load in loads { load.team < team_count }
   proved require sizing.total == sizing.working + cluster.spares
   proved require loads.sum(load => load.stored) <= sizing.working * cluster.usable_disk()
-  proved require loads.sum(load => load.traffic[hour]) <= sizing.working * cluster.usable_traffic()
+  proved require every hour in 0..24 {
+    loads.sum(load => load.traffic[hour]) <= sizing.working * cluster.usable_traffic()
+  }
+
   proved require sizing.working <= max_sheet_bytes and are_in_range(loads)
   claim never panics
   claim result.total == sizing.total * cluster.server_price()
@@ -192,9 +199,10 @@ pub fn draw_up(
   claim result.spares.storage + result.spares.traffic == cluster.spares * cluster.server_price()
   claim is_price_split(result.per_server, cluster, sizing.limit())
   claim columns_add_up(result, sizing.working, cluster.spares)
+  claim result.weights == weights
   claim result.lines.size == loads.size and result.teams.size == team_count
   claim every at, load in loads {
-    is_fair_line(result.lines[at], load, hour, cluster, result.per_server)
+    is_fair_line(result.lines[at], load, weights, cluster, result.per_server)
   }
 
   per_server = split_price(cluster, sizing)
@@ -206,17 +214,25 @@ pub fn draw_up(
 
     // The same goes for traffic.
     invariant charged.traffic * cluster.usable_traffic()
-      <= loads[..at].sum(done => done.traffic[hour]) * per_server.traffic
+      <= lines.sum(done => done.charged_traffic) * per_server.traffic
+
+    // The averages so far were all rounded down.
+    invariant lines.sum(done => done.charged_traffic) * weights.sum()
+      <= loads[..at].sum(done => weighted_sum(done.traffic, weights))
+    invariant if weights.sum() == 0 { lines.sum(done => done.charged_traffic) == 0 }
 
     // This shows that the sums don't overflow.
     invariant max(charged.storage, charged.traffic) <= at * max_line_cents
 
-    line = price_load(load, hour, cluster, per_server)
+    line = price_load(load, weights, cluster, per_server)
     charged = charged.plus(line.charge)
     lines.push(line)
   }
 
   working = per_server.times(sizing.working)
+
+  proof averages_fit(loads, weights, sizing.working * cluster.usable_traffic())
+  prove lines.sum(line => line.charged_traffic) <= sizing.working * cluster.usable_traffic()
 
   // The teams are never charged more than the working servers cost, so what's left isn't negative.
   // Without this step, that would only be guarded as the page runs.
@@ -225,6 +241,7 @@ pub fn draw_up(
   Bill {
     total: sizing.total * cluster.server_price(),
     per_server,
+    weights,
     teams: total_by_team(lines, team_count),
     lines,
     spares: per_server.times(cluster.spares),

@@ -1,5 +1,6 @@
+import ./busy_hours
 import ./capacity
-import ./units { gigabyte }
+import ./units { Hour, gigabyte }
 
 // Each server costs $100, may hold 500 GB, and may move 18 GB in an hour.
 const small = Cluster {
@@ -20,12 +21,12 @@ fn load(team: Size, stored_gb: Size, hour: Hour, moved_gb: Size) -> Load {
 
 fn billed(loads: [Load], cluster: Cluster = small) -> Bill {
   demand = capacity.add_up(loads)
-  draw_up(loads, 3, demand.busiest_hour, capacity.size(demand, cluster), cluster)
+  draw_up(loads, 3, busy_hours.weigh_hours(demand), capacity.size(demand, cluster), cluster)
 }
 
 fn team_totals(bill: Bill) -> List<Cents> { bill.teams.map(team => team.total()) }
 
-test "a team pays for its disk, and for traffic only in the busiest hour" {
+test "a team pays for its disk, and for traffic only in the busy hours" {
   bill = billed([load(0, 250, 9, 45), load(2, 500, 3, 18), load(0, 125, 3, 1)])
   expect bill.total == 400_00
   expect bill.teams

@@ -1,8 +1,8 @@
 // Finds the hours that traffic is charged for. They are those near the peak, since the servers are
 // bought for the peak. An hour's weight fades to nothing as it falls away from there, so no small
 // change in traffic can make a large one in who pays.
-import ./capacity { Demand, max_flow_bytes, max_sheet_bytes }
-import ./units { Bytes, Hourly }
+import ./capacity { Demand, Load, max_flow_bytes, max_sheet_bytes }
+import ./units { Bytes, Hour, Hourly }
 
 // An hour is busy if it has more than this percentage of the busiest hour's traffic.
 pub const busy_percent = 90
@@ -34,8 +34,12 @@ pub fn weigh_hours(demand: Demand) -> Weights {
   demand.traffic.map(traffic => weight_of(traffic, demand.peak()))
 }
 
-spec fn weighted_sum(traffic: Hourly, weights: Weights) -> Int {
-  range_list(0, 24).sum(hour => weights[hour] * traffic[hour])
+pub spec fn weighted_sum(traffic: Hourly, weights: [Weight]) -> Int {
+  require weights.size <= 24
+
+  weight = weights.last() else return 0
+  hour = weights.size - 1
+  weighted_sum(traffic, weights[..hour]) + weight * traffic[hour]
 }
 
 // The weighted average is rounded down to a whole byte. Without any busy hours, it's nothing.
@@ -51,9 +55,33 @@ pub fn busy_average(traffic: Hourly, weights: Weights) -> Bytes {
 
   var weighted = i128(0), total = 0
   for hour, weight in weights {
+    invariant weighted <= total * max_flow_bytes
+
     weighted += traffic[hour] * weight
     total += weight
   }
 
   if total == 0 { 0 } else { weighted / total }
+}
+
+// Servers that carry every hour also carry the loads' averages, whatever the weights are.
+pub proof fn averages_fit(loads: [Load], weights: [Weight], capacity: Int) {
+  require weights.size <= 24
+  require every hour in 0..24 { loads.sum(load => load.traffic[hour]) <= capacity }
+  claim loads.sum(load => weighted_sum(load.traffic, weights)) <= weights.sum() * capacity
+
+  if weights.size > 0 {
+    hour = weights.size - 1
+    averages_fit(loads, weights[..hour], capacity)
+    last_hour_splits_off(loads, weights, hour)
+  }
+}
+
+proof fn last_hour_splits_off(loads: [Load], weights: [Weight], hour: Hour) {
+  require weights.size == hour + 1
+  claim loads.sum(load => weighted_sum(load.traffic, weights))
+    == loads.sum(load => weighted_sum(load.traffic, weights[..hour]))
+      + weights[hour] * loads.sum(load => load.traffic[hour])
+
+  if loads.size > 0 { last_hour_splits_off(loads[..loads.size - 1], weights, hour) }
 }

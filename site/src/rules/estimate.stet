@@ -1,5 +1,6 @@
 // Everything that's worked out from a sheet. The claims here are the rules in SPEC.md.
 import ./bill { Bill, columns_add_up, draw_up, is_fair_line, is_price_split }
+import ./busy_hours { is_weight_of, weigh_hours }
 import ./capacity { Demand, Load, Sizing, add_up, can_carry, limit_of, size }
 import ./loads { follow }
 import ./sheet { Sheet }
@@ -56,22 +57,30 @@ pub fn Estimate.of(sheet: Sheet) -> Estimate {
   claim result.bill.teams.size == sheet.teams.size
   claim result.loads.size == sheet.flows.size and result.bill.lines.size == sheet.flows.size
 
+  // The bill's busy hours come from this sheet's own traffic.
+  claim every hour, weight in result.bill.weights {
+    is_weight_of(weight, result.demand.traffic[hour], result.demand.peak())
+  }
+
+  // An hour never counts for less than a quieter one, so hours with equal traffic count equally.
+  claim every hour, traffic in result.demand.traffic {
+    every other in 0..24 {
+      if result.demand.traffic[other] <= traffic {
+        result.bill.weights[other] <= result.bill.weights[hour]
+      }
+    }
+  }
+
   // Each flow is charged to its own team, for what it uses.
   claim every at, flow in sheet.flows { result.bill.lines[at].team == flow.team }
   claim every at, load in result.loads {
-    is_fair_line(
-      result.bill.lines[at],
-      load,
-      result.demand.busiest_hour,
-      cluster,
-      result.bill.per_server,
-    )
+    is_fair_line(result.bill.lines[at], load, result.bill.weights, cluster, result.bill.per_server)
   }
 
   loads = follow(sheet)
   demand = add_up(loads)
   sizing = size(demand, sheet.cluster)
-  bill = draw_up(loads, sheet.teams.size, demand.busiest_hour, sizing, sheet.cluster)
+  bill = draw_up(loads, sheet.teams.size, weigh_hours(demand), sizing, sheet.cluster)
   Estimate { loads, demand, sizing, bill }
 }
 

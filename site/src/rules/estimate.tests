@@ -10,8 +10,10 @@ test "the example comes to the figures that were worked out separately" {
   expect estimate.demand.stored == 17_523_432_000_000
   expect (estimate.demand.busiest_hour, estimate.demand.peak()) == (16, 960_768_000_000)
   expect estimate.sizing == Sizing { for_disk: 6, for_traffic: 7, working: 7, total: 9 }
-  expect estimate.bill.teams.map(team => team.total()) == [1039_47, 1417_82, 608_42, 836_77]
-  expect estimate.bill.idle().total() == 1857_52
+  expect estimate.bill.weights[9..18] == [2_81, 2_81, 2_81, 0, 2_81, 6_84, 6_41, 10_00, 9_58]
+  expect estimate.bill.weights.count(weight => weight > 0) == 8
+  expect estimate.bill.teams.map(team => team.total()) == [960_80, 1483_40, 498_69, 899_73]
+  expect estimate.bill.idle().total() == 1917_38
 }
 
 test "equal feeds that peak at different hours pay the same, and one message doesn't swap that" {
@@ -20,6 +22,18 @@ test "equal feeds that peak at different hours pay the same, and one message doe
   expect (bill.idle().total(), bill.total) == (4157_44, 7680_00)
   expect Estimate.of(night_and_day(503_999_999)).bill.teams.map(team => team.total())
     == [1761_28, 1761_26]
+}
+
+test "an hour's part of the traffic charge fades to nothing at 90% of the busiest" {
+  (day_messages, weight, night, day, idle) = each(
+    (478_800_000, 5_00, 2133_33, 1013_33, 4218_85),
+    (453_600_001, 1, 3196_80, 2_87, 4173_90),
+    (453_600_000, 0, 3200_00, 0, 4173_57),
+  )
+  bill = Estimate.of(night_and_day(day_messages)).bill
+  expect (bill.weights[2], bill.weights[14], bill.weights.sum()) == (10_00, weight, 10_00 + weight)
+  expect bill.teams.map(team => Int(team.traffic)) == [night, day]
+  expect Int(bill.idle().total()) == idle and bill.total == 7680_00
 }
 
 test "the largest sheet on the smallest servers doesn't overflow" {
@@ -186,6 +200,29 @@ test "matches a plain model, which buys one server at a time" (steps: List<Step>
   }
 
   expect estimate.sizing.total == servers + 2
+}
+
+test "traffic is charged as in a plain model, which counts down from 100%" (steps: List<Step>) {
+  sheet = build(steps)
+  (_, traffic) = model_demand(sheet)
+  peak = traffic.sorted()[23]
+  weights = traffic.map(bytes => {
+    var percent = 100_00
+    while percent > 90_00 and bytes * 100_00 <= peak * (percent - 1) { percent -= 1 }
+
+    percent - 90_00
+  })
+
+  estimate = Estimate.of(sheet)
+  expect estimate.bill.weights.map(weight => Int(weight)) == weights
+  for at, load in estimate.loads {
+    var samples = List<Bytes>()
+    for hour, weight in weights { samples.grow_by(weight, load.traffic[hour]) }
+
+    average = if peak == 0 { 0 } else { samples.sum() / samples.size }
+    expect estimate.bill.lines[at].charged_traffic == average
+    expect estimate.bill.lines[at].charge.traffic == average * 320_00 / 36_000_000
+  }
 }
 
 fn moved_later(flow: Flow, hours: Hour) -> Flow {

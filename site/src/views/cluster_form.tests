@@ -34,8 +34,8 @@ test "the way of charging moves money between teams, and leaves the bill alone" 
   expect tab.texts(css("#bill .amount"))[0] == "$1,520.64"
   tab.click("Charge only for what sets the count")
 
-  // It moves 36 and 0.64 MB/s at 16:00, at $640 for 42 MB/s.
-  expect tab.texts(css("#bill .amount"))[0] == "$558.32"
+  // It moves 25.61 and 0.7 MB/s in the busy hours, at $640 for 42 MB/s.
+  expect tab.texts(css("#bill .amount"))[0] == "$400.97"
   expect text_of(tab, "#rates")
     .starts_with("A server costs $0.00 for the 3 TB it may hold, and $640.00")
   expect total(tab) == example_total

@@ -60,15 +60,15 @@ pub view FlowEditor(flow: Flow, at: Size) {
 
 view Usage(at: Size, is_stream: Bool) {
   load = state.figures.loads.get(at) else return
-  hour = state.figures.demand.busiest_hour
-  charge = state.figures.bill.lines[at].charge
+  line = state.figures.bill.lines[at]
+  charge = line.charge
 
   <dl class="usage">
     if is_stream {
       <dt>"Stores {words.bytes(load.stored)}, from {words.bytes(load.daily_bytes)} a day"</dt>
       <dd>{words.dollars(charge.storage)}</dd>
     }
-    <dt>"Moves {words.speed(load.traffic[hour])} at {words.clock(hour)}"</dt>
+    <dt>"Charged for {words.speed(line.charged_traffic)} in the busy hours"</dt>
     <dd>{words.dollars(charge.traffic)}</dd>
     <dt>"A month"</dt>
     <dd>{words.dollars(charge.total())}</dd>

@@ -14,10 +14,10 @@ test "a feed is added, then a filter of it, then a reader of that" {
   enter(tab, "Days kept", "10")
   enter(tab, "Copies", "2")
 
-  // A working day comes to 12.7 peak hours, and is at eight tenths of its peak at 16:00.
+  // A working day comes to 12.7 peak hours, and averages 88.8% of its peak in the busy hours.
   expect usage(tab)
-    == "Stores 4.57 TB, from 229 GB a day | $487.68 | Moves 8 MB/s at 16:00 | $60.95 | A month | $548.63"
-  expect tab.texts(css("#bill .amount"))[1] == "$1,966.45"
+    == "Stores 4.57 TB, from 229 GB a day | $487.68 | Charged for 8.88 MB/s in the busy hours | $67.66 | A month | $555.34"
+  expect tab.texts(css("#bill .amount"))[1] == "$2,050.34"
   expect total(tab) == "10 servers · $6,400.00"
 
   tab.click("Add a filter")
@@ -25,11 +25,11 @@ test "a feed is added, then a filter of it, then a reader of that" {
   tab.click("Trims or adds to each message")
   enter(tab, "New size bytes", "100")
   expect text_of(tab, ".usage dt")
-    == "Stores 240 GB, from 11.4 GB a day | Moves 4.6 MB/s at 16:00 | A month"
+    == "Stores 240 GB, from 11.4 GB a day | Charged for 5.14 MB/s in the busy hours | A month"
 
   tab.click("Add a reader")
   enter(tab, "Reads per message", "5")
-  expect usage(tab) == "Moves 1 MB/s at 16:00 | $7.61 | A month | $7.61"
+  expect usage(tab) == "Charged for 1.12 MB/s in the busy hours | $8.52 | A month | $8.52"
 }
 
 test "a batch that's moved into the busy hours costs servers" {
@@ -41,7 +41,7 @@ test "a batch that's moved into the busy hours costs servers" {
   // It adds 165 MB/s to 267, and a server carries 42.
   expect total(tab) == "13 servers · $8,320.00"
   tab.click("Reads the whole day in one batch")
-  expect usage(tab).starts_with("Moves 15 MB/s at 17:00")
+  expect usage(tab).starts_with("Charged for 11.4 MB/s in the busy hours")
 }
 
 test "a filter moves to another source, and is never offered itself or its dependents" {

@@ -14,7 +14,7 @@ test "each card has its flow's settings and charge" {
     "1 read · 01:00 to 04:00",
   ]
   expect tab.texts(css(".flow-card .charge"))[..5]
-    == ["$1,034.60", "$274.28", "$330.49", "$3.65", "$0.00"]
+    == ["$955.47", "$195.15", "$300.94", "$2.60", "$0.00"]
 }
 
 test "a ribbon is as wide as the stream that it comes from" {

@@ -13,13 +13,14 @@ Item is fields.Fields
 
 fn item(at: Size) -> Item {
   (flow, load) = (state.sheet.flows[at], state.figures.loads[at])
+  line = state.figures.bill.lines[at]
   Item {
     at,
     name: flow.name,
     team: state.sheet.teams[flow.team],
     stored: F64(load.stored),
-    traffic: F64(load.traffic[state.figures.demand.busiest_hour]),
-    charge: F64(state.figures.bill.lines[at].charge.total()),
+    traffic: F64(line.charged_traffic),
+    charge: F64(line.charge.total()),
   }
 }
 
@@ -30,7 +31,7 @@ pub view LineItems() {
     column("name", "Stream or reader"),
     column("team", "Team"),
     column("stored", "Stored"),
-    column("traffic", "Traffic at {words.clock(state.figures.demand.busiest_hour)}"),
+    column("traffic", "Traffic charged for"),
     column("charge", "A month", cell_class: "card-top"),
   ]
   live items = List.filled_by(state.sheet.flows.size, at => item(at))
@@ -48,7 +49,7 @@ pub view LineItems() {
       <hgroup>
         <h2>"Line items"</h2>
         <p>
-          "Storage and traffic include every copy, and a filter reads all of its source. Fractions of a cent count as unused room."
+          "Storage and traffic include every copy, and a filter reads all of its source. Traffic is averaged over the busy hours. Fractions of a cent count as unused room."
         </p>
       </hgroup>
     </header>
@@ -64,12 +65,13 @@ pub view LineItems() {
 
 view Cell(row: Item, field: Str) {
   load = state.figures.loads.get(row.at) else return
+  line = state.figures.bill.lines[row.at]
 
   match field {
     "name" => "{row.name}"
     "team" => <TeamName team={load.team} name={row.team}/>
     "stored" => "{words.bytes(load.stored)}"
-    "traffic" => "{words.speed(load.traffic[state.figures.demand.busiest_hour])}"
-    else => "{words.dollars(state.figures.bill.lines[row.at].charge.total())}"
+    "traffic" => "{words.speed(line.charged_traffic)}"
+    else => "{words.dollars(line.charge.total())}"
   }
 }

@@ -1,4 +1,6 @@
 import test_tabs { css, open_tab }
+import ../rules/samples { night_and_day }
+import ../steps { open_with }
 
 with test_tabs
 
@@ -6,9 +8,15 @@ test "line items start with the dearest, and sort by amount and not by spelling"
   tab = open_tab("/")
   cells = css("#line-items td[data-label]")
   expect tab.count(cells) == 11 * 5
-  expect tab.texts(cells)[..5] == ["Parcel scans", "Depots", "7.13 TB", "36 MB/s", "$1,034.60"]
-  tab.click("Traffic at 16:00")
-  expect tab.texts(cells)[5..10] == ["Customer texts", "Customer care", "0 B", "480 kB/s", "$3.65"]
+  expect tab.texts(cells)[..5] == ["Parcel scans", "Depots", "7.13 TB", "25.6 MB/s", "$955.47"]
+  tab.click("Traffic charged for")
+  expect tab.texts(cells)[5..10] == ["Customer texts", "Customer care", "0 B", "342 kB/s", "$2.60"]
+}
+
+test "a line item shows the speed that it's charged for, and not its peak" {
+  tab = open_with(night_and_day(504_000_000))
+  expect tab.texts(css(`#line-items td[data-label="Traffic charged for"]`))
+    == ["210 MB/s", "210 MB/s"]
 }
 
 test "sorting by storage counts the days kept" {

@@ -9,9 +9,9 @@ test "the example's proposal is priced with the reader that depends on it" {
   expect text_of(tab, ".answer") == "+$1,280.00 a month"
   expect text_of(tab, ".effect")
     == "It takes the cluster from 7 to 9 servers. The busiest hour moves from 17:00 to 16:00."
-  expect text_of(tab, "#proposal dd") == "+$1,432.42 | −$124.65 | −$27.77"
+  expect text_of(tab, "#proposal dd") == "+$1,532.22 | −$284.31 | +$32.09"
   expect text_of(tab, "#bill .change")
-    == "−$67.96 | +$853.37 | −$95.09 | +$617.45 | +$1,307.77 | $0.00 | −$27.77 | −$27.77 | +$1,280.00"
+    == "−$146.63 | +$918.95 | −$204.82 | +$680.41 | +$1,247.91 | $0.00 | +$32.09 | +$32.09 | +$1,280.00"
 }
 
 test "removing the proposal leaves the bill that it was compared with" {
@@ -32,8 +32,9 @@ test "after approval, a small feed is paid for out of idle capacity" {
   expect text_of(tab, ".answer") == "$0.00 a month"
   expect text_of(tab, ".effect") == "It fits on today's 9 servers."
 
-  // It stores 190.5 GB for $20.32, and moves 12 GB in the busiest hour for $25.39.
-  expect text_of(tab, "#proposal dd") == "+$45.71 | $0.00 | −$45.71"
+  // It stores 190.5 GB for $20.32, and moves 3.67 MB/s in the busy hours for $27.96. It also
+  // adds weight to the morning, which takes $3.25 off the others.
+  expect text_of(tab, "#proposal dd") == "+$48.28 | −$3.25 | −$45.03"
 }
 
 test "anything that already runs can be priced by marking it" {

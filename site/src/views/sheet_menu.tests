@@ -117,12 +117,12 @@ test "the CSV has the bill's figures" {
   tab = open_tab("/")
   choose(tab, "Download the bill as CSV")
   expect tab.downloads()[0].text().replace("\"", "").lines()[1..] == [
-    "Depots,760.32,279.15,1039.47",
-    "Fleet,716.88,700.94,1417.82",
-    "Customer care,228.09,380.33,608.42",
-    "Analytics,163.86,672.91,836.77",
+    "Depots,760.32,200.48,960.80",
+    "Fleet,716.88,766.52,1483.40",
+    "Customer care,228.09,270.60,498.69",
+    "Analytics,163.86,735.87,899.73",
     "Spare servers,640.00,640.00,1280.00",
-    "Unused room,370.85,206.67,577.52",
+    "Unused room,370.85,266.53,637.38",
     "Monthly bill,2880.00,2880.00,5760.00",
   ]
 }

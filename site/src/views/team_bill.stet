@@ -1,6 +1,7 @@
 // The monthly bill by team, with idle capacity shown apart.
 import icons { Icon }
 import extra/data_table { Column, column }
+import ../rules/busy_hours { busy_percent }
 import ../state
 import ../statement { Entry }
 import ../words
@@ -18,6 +19,7 @@ pub view TeamBill() {
       <hgroup>
         <h2>"Monthly bill"</h2>
         <p id="rates">{describe_rates()}</p>
+        <p id="busy-hours">{describe_busy_hours()}</p>
       </hgroup>
       <button class="screen-only" on.click={Window.print()}>
         <Icon name={icons.printer}/>"Print"
@@ -49,8 +51,23 @@ fn describe_rates() -> Text {
   disk =
     "{words.dollars(per_server.storage)} for the {words.bytes(cluster.usable_disk())} it may hold"
   traffic = "{words.dollars(per_server.traffic)} for the {words.speed(cluster.usable_traffic())} it may carry"
-  hour = words.clock(state.figures.demand.busiest_hour)
-  "A server costs {disk}, and {traffic}. Teams pay for what they store, and for their traffic at {hour}."
+  "A server costs {disk}, and {traffic}. Teams pay for what they store, and for their traffic in the busy hours."
+}
+
+fn describe_busy_hours() -> Text {
+  var hours = List<Text>()
+  for hour, weight in state.figures.bill.weights {
+    if weight > 0 { hours.push(words.weighted_hour(hour, weight)) }
+  }
+
+  if hours.is_empty() { return "There's no traffic, so there are no busy hours." }
+  named = if hours.size == 1 {
+    "The only busy hour, with its weight, is {hours[0]}."
+  } else {
+    "The busy hours, with their weights, are {hours[..hours.size - 1].join(", ")} and {hours[hours.size - 1]}."
+  }
+
+  "{named} An hour weighs 1 for each point that its traffic is above {busy_percent}% of the busiest hour's, and each stream and reader is charged for the weighted average of its own traffic."
 }
 
 view Cell(entry: Entry, field: Str) {

@@ -16,7 +16,7 @@ test "a new team takes over a reader, and its charge" {
   enter(tab, "New team", "Web")
   pick(tab, "Tracking page")
   tab.type("Billed to", "Web")
-  expect tab.texts(css("#bill .amount"))[2..6] == ["$334.14", "$836.77", "$274.28", "$3,902.48"]
+  expect tab.texts(css("#bill .amount"))[2..6] == ["$303.54", "$899.73", "$195.15", "$3,842.62"]
 }
 
 test "a name that's taken is turned down, and a team that's in use stays" {
