@@ -1,6 +1,6 @@
 import test_tabs { css, open_tab }
 import ../rules/samples { night_and_day }
-import ../steps { open_with }
+import ../steps { open_with, text_of }
 
 with test_tabs
 
@@ -17,6 +17,19 @@ test "a line item shows the speed that it's charged for, and not its peak" {
   tab = open_with(night_and_day(504_000_000))
   expect tab.texts(css(`#line-items td[data-label="Traffic charged for"]`))
     == ["210 MB/s", "210 MB/s"]
+}
+
+test "the proposal's line items are marked until it's approved, on screen and on paper" {
+  tab = open_tab("/")
+  is_printing = each(false, true)
+  tab.set_printing(is_printing)
+  expect text_of(tab, "#line-items td:has(.badge)")
+    == "Partner truck pings Proposed | Arrival forecasts Proposed"
+  expect tab.is_visible(css("#line-items tr:nth-child(2) .badge"))
+  tab.set_printing(false)
+  tab.click("Approve")
+  tab.set_printing(is_printing)
+  expect not text_of(tab, "#line-items").contains("Proposed")
 }
 
 test "sorting by storage counts the days kept" {

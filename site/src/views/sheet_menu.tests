@@ -113,18 +113,27 @@ test "a file or a link opens with 500 teams and 500 flows, and with no more of e
   expect tab.value("Sheet title") == title
 }
 
-test "the CSV has the bill's figures" {
-  tab = open_tab("/")
+fn download_csv(tab: BrowserTab) -> Text {
   choose(tab, "Download the bill as CSV")
-  expect tab.downloads()[0].text().replace("\"", "").lines()[1..] == [
-    "Depots,760.32,200.48,960.80",
-    "Fleet,716.88,766.52,1483.40",
-    "Customer care,228.09,270.60,498.69",
-    "Analytics,163.86,735.87,899.73",
-    "Spare servers,640.00,640.00,1280.00",
-    "Unused room,370.85,266.53,637.38",
-    "Monthly bill,2880.00,2880.00,5760.00",
+  text = tab.downloads().last()?.text() else panic("a file was downloaded")
+  text.strip_prefix("\u{feff}") else panic("Excel needs this mark")
+}
+
+test "the CSV has the bill's figures, and what the proposal adds until it's approved" {
+  tab = open_tab("/")
+  rows: List<Str> = [
+    "Charged to,Storage,Traffic,A month,Proposal adds",
+    "Depots,760.32,200.48,960.80,-146.63",
+    "Fleet,716.88,766.52,1483.40,918.95",
+    "Customer care,228.09,270.60,498.69,-204.82",
+    "Analytics,163.86,735.87,899.73,680.41",
+    "Spare servers,640.00,640.00,1280.00,0.00",
+    "Unused room,370.85,266.53,637.38,32.09",
+    "Monthly bill,2880.00,2880.00,5760.00,1280.00",
   ]
+  expect download_csv(tab).replace("\"", "").lines() == rows
+  tab.click("Approve")
+  expect download_csv(tab).replace("\"", "").lines() == rows.map(row => row.cut_last(',').0)
 }
 
 test "another tab can replace the sheet while a feed is being edited" {
