@@ -1,4 +1,6 @@
 import test_tabs { css, open_tab }
+import ../rules/example
+import ../rules/flow { Flow }
 import ../rules/samples { night_and_day }
 import ../steps { open_with, text_of }
 
@@ -30,6 +32,18 @@ test "the proposal's line items are marked until it's approved, on screen and on
   tab.click("Approve")
   tab.set_printing(is_printing)
   expect not text_of(tab, "#line-items").contains("Proposed")
+}
+
+test "whatever is proposed, the line items mark it and all that depends on it, and no others" {
+  var sheet = example.parcel_network()
+  proposed = sheet.flows[each(0..11)]
+  for flow in copy sheet.flows {
+    sheet.put(Flow { ..flow, is_proposed: flow.id == proposed.id })
+  }
+
+  marked = open_with(sheet).texts(css("#line-items td:has(.badge)"))
+  expect marked.sorted()
+    == ([proposed] + sheet.dependents(proposed.id)).map(flow => "{flow.name} Proposed").sorted()
 }
 
 test "sorting by storage counts the days kept" {

@@ -1,7 +1,8 @@
 import codec
+import csv
 import test_tabs { BrowserTab, css, open_tab, wait }
 import ../rules/flow { Flow }
-import ../steps { enter, example_total, text_of, total }
+import ../steps { enter, example_total, open_with, text_of, total }
 
 with test_tabs
 
@@ -134,6 +135,29 @@ test "the CSV has the bill's figures, and what the proposal adds until it's appr
   expect download_csv(tab).replace("\"", "").lines() == rows
   tab.click("Approve")
   expect download_csv(tab).replace("\"", "").lines() == rows.map(row => row.cut_last(',').0)
+}
+
+fn as_plain_number(shown: Str) -> Text {
+  shown.replace("−", "-").replace("+", "").replace("$", "").replace(",", "")
+}
+
+test "whatever is proposed, the CSV has each column of money that the screen has" {
+  var sheet = example.parcel_network()
+
+  // At 50 cents a server, the changes are all under a dollar. At nothing, they're all zero.
+  sheet.cluster.monthly_price = each(640, 0.50, 0)
+  proposed = each(none, 1, 3, 5, 10)
+  for flow in copy sheet.flows { sheet.put(Flow { ..flow, is_proposed: flow.id == proposed }) }
+
+  tab = open_with(sheet)
+  headings = tab.texts(css("#bill th"))
+  var shown: List<List<Text>> = [[headings[0]] + headings[2..]]
+  for row in tab.texts(css("#bill td[data-label]")).chunks(headings.size) {
+    if row[0] is "Team charges" | "Idle capacity" { continue }
+    shown.push([row[0]] + row[2..].map(cell => as_plain_number(cell)))
+  }
+
+  expect csv.rows(download_csv(tab), ',') == shown
 }
 
 test "another tab can replace the sheet while a feed is being edited" {
