@@ -27,12 +27,17 @@ pub fn from_fragment(fragment: Str) -> Sheet? {
   from_json(try bytes.utf8())
 }
 
-fn plain_dollars(cents: i128) -> Text { "{cents / 100}.{Int(cents % 100).zero_pad(2)}" }
+fn plain_dollars(cents: i128) -> Text {
+  if cents < 0 { return "-{plain_dollars(-cents)}" }
+  "{cents / 100}.{Int(cents % 100).zero_pad(2)}"
+}
 
 // The subtotals are left out, so that the rows above the last one add up to it.
-pub fn bill_csv(entries: [Entry]) -> Text {
+pub fn bill_csv(entries: [Entry], has_proposal: Bool) -> Text {
   var writer = csv.Writer.for_people(',')
-  writer.write_row(["Charged to", "Storage", "Traffic", "A month"])
+  var headings: List<Text> = ["Charged to", "Storage", "Traffic", "A month"]
+  if has_proposal { headings.push("Proposal adds") }
+  writer.write_row(headings)
   for entry in entries {
     if entry.role is :subtotal { continue }
     writer.write_cell(entry.name)
@@ -40,6 +45,7 @@ pub fn bill_csv(entries: [Entry]) -> Text {
       writer.write_cell(plain_dollars(cents))
     }
 
+    if has_proposal { writer.write_cell(plain_dollars(entry.change)) }
     writer.end_row()
   }
 

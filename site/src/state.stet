@@ -7,6 +7,7 @@ import ./rules/estimate { Estimate }
 import ./rules/example
 import ./rules/proposal { Proposal }
 import ./rules/sheet { Refusal, Sheet }
+import ./statement
 import ./words
 
 const max_undo_steps = 200
@@ -19,6 +20,7 @@ live store = storage.slot("sheet", example.parcel_network(), on.outside_change: 
 pub live sheet = @store.value
 pub live figures = Estimate.of(@sheet)
 pub live proposal = Proposal.of(@sheet, @figures)
+pub live bill_entries = statement.entries(@sheet.teams, @figures.bill, @proposal?.today.bill)
 pub live is_save_unreadable = @store.is_unreadable
 pub live can_undo = @history.can_undo()
 pub live can_redo = @history.can_redo()

@@ -68,7 +68,13 @@ view Cell(row: Item, field: Str) {
   line = state.figures.bill.lines[row.at]
 
   match field {
-    "name" => "{row.name}"
+    "name" => {
+      "{row.name}"
+      if state.is_proposed(state.sheet.flows[row.at].id) {
+        " "
+        <span class="badge">"Proposed"</span>
+      }
+    }
     "team" => <TeamName team={load.team} name={row.team}/>
     "stored" => "{words.bytes(load.stored)}"
     "traffic" => "{words.speed(line.charged_traffic)}"

@@ -50,5 +50,5 @@ test "sorting by storage counts the days kept" {
   tab = open_tab("/")
   tab.click("Stored")
   names = tab.texts(css(`#line-items td[data-label="Stream or reader"]`))
-  expect names[8..] == ["Truck pings", "Partner truck pings", "Parcel scans"]
+  expect names[8..] == ["Truck pings", "Partner truck pings Proposed", "Parcel scans"]
 }

@@ -12,7 +12,6 @@ import ../rules/example
 import ../rules/sheet { Sheet }
 import ../selection
 import ../state
-import ../statement
 
 // The fullest sheet takes a small part of this.
 const max_file_bytes = 2_000_000
@@ -121,6 +120,6 @@ fn download_sheet() {
 }
 
 fn download_bill() {
-  entries = statement.entries(state.sheet.teams, state.figures.bill, none)
-  Files.download(File([exchange.bill_csv(entries)], "{state.sheet.title} bill.csv"))
+  bill = exchange.bill_csv(state.bill_entries, state.proposal is not none)
+  Files.download(File([bill], "{state.sheet.title} bill.csv"))
 }

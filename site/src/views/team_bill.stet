@@ -9,10 +9,8 @@ import ./parts { TeamName, color_of, percent_of }
 
 pub view TeamBill() {
   live columns = bill_columns()
-  live entries =
-    statement.entries(state.sheet.teams, state.figures.bill, state.proposal?.today.bill)
-  live one_page = data_table.Query { page_size: @entries.size }
-  live table = data_table.table(@entries, entry => entry.id(), @columns, @one_page)
+  live one_page = data_table.Query { page_size: state.bill_entries.size }
+  live table = data_table.table(state.bill_entries, entry => entry.id(), @columns, @one_page)
 
   <section id="bill" class="panel" aria-label="Monthly bill">
     <header>
