@@ -1,6 +1,6 @@
 // Small sheets that several tests share. They have the example's servers.
 import ./flow { Feed, Flow, Keeping }
-import ./profile { Profile, Rate }
+import ./profile { Pattern, Profile, Rate, shape_of }
 import ./sheet { Sheet }
 import ./units { Hour }
 
@@ -15,5 +15,14 @@ pub fn night_and_day(day_messages: Rate) -> Sheet {
   sheet.add_team("Day")
   sheet.put(Flow { id: 1, name: "Night feed", team: 0, kind: :feed(burst(504_000_000, 2)) })
   sheet.put(Flow { id: 2, name: "Day feed", team: 1, kind: :feed(burst(day_messages, 14)) })
+  sheet
+}
+
+// One feed of 10 MB messages, which are kept for ten years.
+pub fn archive(peak: Rate, pattern: Pattern) -> Sheet {
+  profile = Profile { peak, shape: shape_of(pattern) }
+  feed = Feed { message_bytes: 10_000_000, profile, keeping: Keeping { days: 3650, copies: 3 } }
+  var sheet = Sheet("Archive", "Depots")
+  sheet.put(Flow { id: 1, name: "Depot videos", team: 0, kind: :feed(feed) })
   sheet
 }

@@ -1,5 +1,6 @@
-import test_tabs { open_tab }
-import ../steps { enter, example_total, pick, text_of, total }
+import test_tabs { css, open_tab }
+import ../rules/samples { archive }
+import ../steps { enter, example_total, open_with, pick, text_of, total }
 
 with test_tabs
 
@@ -14,6 +15,14 @@ test "the cost of growth is what the page shows once the feed has grown" {
   expect total(tab) == "13 servers · $8,320.00"
   enter(tab, "Messages at its peak /h", "10,000,000,000")
   expect text_of(tab, ".growth dt") == "Half"
+}
+
+test "half of a feed of rare, large messages isn't sized a server short" {
+  tab = open_with(archive(7, :steady))
+  pick(tab, "Depot videos")
+
+  // Three and a half messages an hour store 9.2 TB, which needs 4 working servers.
+  expect tab.texts(css(".growth dd"))[0] == "6 servers"
 }
 
 test "a batch is moved out of the peak, and then left where it is" {

@@ -1,5 +1,6 @@
 import test_tabs { css, open_tab }
-import ../steps { enter }
+import ../rules/samples { archive }
+import ../steps { enter, open_with, pick, text_of, total, usage }
 
 with test_tabs
 
@@ -13,6 +14,16 @@ test "the first screen sizes the example" {
     == ["7 working + 2 spare", "17.5 TB fills 5.85", "267 MB/s fills 6.36"]
   expect tab.texts(css(".is-limit b")) == ["Busiest hour"]
   expect (tab.count(css(".unit")), tab.count(css(".unit.spare"))) == (9, 2)
+}
+
+test "rare, large messages aren't sized a server short" {
+  tab = open_with(archive(9, :working_day))
+  expect total(tab) == "7 servers · $4,480.00"
+  expect text_of(tab, "#reason strong") == "Disk space sets the count."
+
+  // That's 122 messages a day.
+  pick(tab, "Depot videos")
+  expect usage(tab).starts_with("Stores 13.4 TB, from 1.22 GB a day")
 }
 
 test "the gauges show each team's part of the working servers" {
