@@ -5,7 +5,7 @@ import ./capacity { Demand, Load, Sizing, add_up, can_carry, limit_of, size }
 import ./loads { follow }
 import ./sheet { Sheet }
 import ./units { Bytes, Hour }
-import ./usage { are_loads_of }
+import ./usage { are_loads_of, covers_feed }
 
 // `loads` and the bill's lines are in the order of the sheet's flows.
 pub data Estimate { loads: List<Load>, demand: Demand, sizing: Sizing, bill: Bill }
@@ -19,6 +19,11 @@ pub fn Estimate.of(sheet: Sheet) -> Estimate {
 
   // Each flow's load comes from what was typed for it, and for the streams above it.
   claim are_loads_of(result.loads, sheet.flows)
+
+  // However it's rounded, no feed is sized for less than it sends.
+  claim every at, flow in sheet.flows {
+    if flow.kind is :feed(feed) { covers_feed(result.loads[at], feed) }
+  }
 
   // The flows are added hour by hour, and no hour is busier than the one that's named.
   claim result.demand.stored == result.loads.sum(load => load.stored)

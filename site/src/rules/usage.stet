@@ -2,7 +2,7 @@
 // this, so it's written to be checked against README.md. It shares no formula with loads.stet,
 // which is proved to agree with it.
 import ./capacity { Load }
-import ./flow { Flow }
+import ./flow { Feed, Flow }
 import ./profile { sent_at }
 import ./units { Hour }
 
@@ -81,4 +81,14 @@ pub spec fn are_loads_of(loads: [Load], flows: [Flow]) -> Bool {
   loads.size == flows.size and every at, flow in flows {
     is_load_of(loads[at], flow, messages_in(flows[..at], flow.source()))
   }
+}
+
+// The load is no less than the feed's peak and pattern give when nothing is rounded. That has
+// fractions of a message, so both sides are multiplied by the pattern's highest hour.
+pub spec fn covers_feed(load: Load, feed: Feed) -> Bool {
+  shape = feed.profile.shape
+  top = shape.max() else 0
+  at_peak = feed.profile.peak * feed.message_bytes * feed.keeping.copies
+  load.stored * top >= at_peak * shape.sum() * feed.keeping.days
+    and every hour in 0..24 { load.traffic[hour] * top >= at_peak * shape[hour] }
 }

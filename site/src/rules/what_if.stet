@@ -30,7 +30,8 @@ spec fn servers_if_peak_is(peak: Rate, sheet: Sheet, flow: Flow, feed: Feed) -> 
 // The servers that it would take if a feed sent this percentage of its messages. Returns none if
 // that's more than a feed can send.
 pub fn servers_at(sheet: Sheet, flow: Flow, feed: Feed, percent: Size) -> Servers? {
-  spec new_peak = feed.profile.peak * percent / 100
+  // The answer is for no fewer messages than were asked about.
+  spec new_peak = (feed.profile.peak * percent).ceil_div(100)
   claim (result is none) == (new_peak > max_rate)
   claim if result is some(servers) { servers == servers_if_peak_is(new_peak, sheet, flow, feed) }
 
