@@ -5,7 +5,7 @@ import ./capacity { Demand, Load, Sizing, add_up, can_carry, limit_of, size }
 import ./loads { follow }
 import ./sheet { Sheet }
 import ./units { Bytes, Hour }
-import ./usage { are_loads_of, covers_feed }
+import ./usage { are_loads_of, covers_feed, feeds_are_covered }
 
 // `loads` and the bill's lines are in the order of the sheet's flows.
 pub data Estimate { loads: List<Load>, demand: Demand, sizing: Sizing, bill: Bill }
@@ -83,6 +83,7 @@ pub fn Estimate.of(sheet: Sheet) -> Estimate {
   }
 
   loads = follow(sheet)
+  proof feeds_are_covered(loads, sheet.flows)
   demand = add_up(loads)
   sizing = size(demand, sheet.cluster)
   bill = draw_up(loads, sheet.teams.size, weigh_hours(demand), sizing, sheet.cluster)

@@ -133,7 +133,8 @@ fn build(steps: [Step]) -> Sheet {
 
 fn model_rate(profile: Profile, hour: Int) -> Int {
   top = profile.shape.sorted()[23]
-  if top == 0 { profile.peak } else { Int(i128(profile.shape[hour]) * profile.peak / top) }
+  if top == 0 { return profile.peak }
+  profile.peak - Int(i128(top - profile.shape[hour]) * profile.peak / top)
 }
 
 // The plain model asks a stream's source again each time, for the count and size of its messages.

@@ -85,6 +85,8 @@ fn pass_through(flow: Flow, input: Volume) -> (Load, Volume) {
   match flow.kind {
     :feed(feed) => {
       output = Volume { messages: feed.profile.rates(), message_bytes: feed.message_bytes }
+      prove output.exact() == output_of(flow, input.exact())
+      prove output.messages.sum() == output.exact().counts.sum()
       (stream_load(flow.team, input, output, feed.keeping), output)
     }
     :filter(filter) => {

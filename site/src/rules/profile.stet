@@ -12,11 +12,11 @@ pub data Profile { peak: Rate, shape: Rates }
 
 pub Profile is Json
 
-// The shape is scaled so that its highest hour is the peak, and each hour is rounded down to a
+// The shape is scaled so that its highest hour is the peak, and each hour is rounded up to a
 // whole message. A shape that's all zeros counts as flat.
 pub spec fn sent_at(profile: Profile, hour: Hour) -> Int {
   top = profile.shape.max() else 0
-  if top == 0 { profile.peak } else { profile.peak * profile.shape[hour] / top }
+  if top == 0 { profile.peak } else { (profile.peak * profile.shape[hour]).ceil_div(top) }
 }
 
 pub fn Profile.of(rates: Rates) -> Profile {
@@ -53,10 +53,10 @@ fn scale(peak: Rate, part: Rate, whole: Rate) -> Rate {
   claim if part == whole { result == peak }
   claim if peak == whole { result == part }
 
-  // Rounding never loses a whole message.
-  claim if whole > 0 { result * whole <= peak * part < (result + 1) * whole }
+  // Rounding loses nothing, and never adds a whole message.
+  claim if whole > 0 { (result - 1) * whole < peak * part <= result * whole }
 
-  if part == whole { peak } else { Int(i128(peak) * part / whole) }
+  if part == whole { peak } else { Int((i128(peak) * part + whole - 1) / whole) }
 }
 
 pub fn Profile.with_rate(self, hour: Hour, rate: Rate) -> Profile {

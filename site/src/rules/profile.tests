@@ -9,11 +9,11 @@ test "a peak below the pasted rates scales every hour down" {
     == List<Rate>.filled(23, 500_000) + [1_000_000]
 }
 
-test "a scaled hour is rounded down, even at the highest rates" {
-  expect Profile { peak: 19, shape: shape_of(:morning) }.rates()[..7] == [1, 1, 3, 7, 13, 17, 19]
+test "a scaled hour is rounded up, even at the highest rates" {
+  expect Profile { peak: 19, shape: shape_of(:morning) }.rates()[..7] == [2, 2, 4, 8, 14, 18, 19]
 
   pasted = Profile.of(List<Rate>.filled(23, max_rate - 1) + [max_rate])
-  expect Profile { ..pasted, peak: max_rate - 1 }.rates()[0] == max_rate - 2
+  expect Profile { ..pasted, peak: max_rate - 1 }.rates()[0] == max_rate - 1
 }
 
 test "setting one hour leaves the others as they were" (

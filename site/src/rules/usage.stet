@@ -3,7 +3,7 @@
 // which is proved to agree with it.
 import ./capacity { Load }
 import ./flow { Feed, Flow }
-import ./profile { sent_at }
+import ./profile { Profile, sent_at }
 import ./units { Hour }
 
 // A count of messages for each hour of a day, and the size of one.
@@ -91,4 +91,41 @@ pub spec fn covers_feed(load: Load, feed: Feed) -> Bool {
   at_peak = feed.profile.peak * feed.message_bytes * feed.keeping.copies
   load.stored * top >= at_peak * shape.sum() * feed.keeping.days
     and every hour in 0..24 { load.traffic[hour] * top >= at_peak * shape[hour] }
+}
+
+pub proof fn feeds_are_covered(loads: [Load], flows: [Flow]) {
+  require are_loads_of(loads, flows)
+  claim every at, flow in flows {
+    if flow.kind is :feed(feed) { covers_feed(loads[at], feed) }
+  } by {
+    if flow.kind is :feed(feed) { feed_is_covered(loads[at], flow, feed) }
+  }
+}
+
+proof fn feed_is_covered(load: Load, flow: Flow, feed: Feed) {
+  require flow.kind == :feed(feed) and is_load_of(load, flow, no_messages())
+  claim covers_feed(load, feed)
+
+  counts = output_of(flow, no_messages()).counts
+  each_copied = feed.message_bytes * feed.keeping.copies
+  prove load.stored == counts.sum() * each_copied * feed.keeping.days
+      and every hour in 0..24 { load.traffic[hour] == counts[hour] * each_copied } by {
+    unfold is_load_of(load, flow, no_messages())
+  }
+
+  day_is_covered(feed.profile, counts, 24)
+  prove counts.sum() * (feed.profile.shape.max() else 0)
+    >= feed.profile.peak * feed.profile.shape.sum()
+}
+
+proof fn day_is_covered(profile: Profile, counts: [Int], hours: Int) {
+  spec top = profile.shape.max() else 0
+
+  require 0 <= hours <= 24 and counts.size == 24
+  require every hour in 0..24 { counts[hour] == sent_at(profile, hour) }
+
+  claim every hour in 0..24 { counts[hour] * top >= profile.peak * profile.shape[hour] }
+  claim counts[..hours].sum() * top >= profile.peak * profile.shape[..hours].sum()
+
+  if hours > 0 { day_is_covered(profile, counts, hours - 1) }
 }

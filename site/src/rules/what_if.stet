@@ -35,7 +35,7 @@ pub fn servers_at(sheet: Sheet, flow: Flow, feed: Feed, percent: Size) -> Server
   claim (result is none) == (new_peak > max_rate)
   claim if result is some(servers) { servers == servers_if_peak_is(new_peak, sheet, flow, feed) }
 
-  peak = try Rate.of(feed.profile.peak * percent / 100)
+  peak = try Rate.of((feed.profile.peak * percent).ceil_div(100))
   scaled = Feed { ..feed, profile: Profile { ..feed.profile, peak } }
   size(demand_with(sheet, flow, :feed(scaled)), sheet.cluster).total
 }
