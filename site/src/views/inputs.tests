@@ -1,5 +1,5 @@
 import test_tabs { BrowserTab, css, open_tab, role }
-import ../steps { pick, text_of }
+import ../steps { enter, pick, text_of, total }
 
 with test_tabs
 
@@ -46,4 +46,30 @@ test "a letter after a number is understood or turned down, and never dropped" {
   } else {
     expect tab.value(label).replace(",", "") == meant
   }
+}
+
+test "a price can start with $, and a percentage can end with %" {
+  tab = open_tab("/")
+  enter(tab, "Price of a server $/month", "$700")
+  expect total(tab) == "9 servers · $6,300.00"
+  enter(tab, "Fill it up to %", "80%")
+  expect tab.value("Fill it up to %") == "80"
+  pick(tab, "Late parcels")
+  enter(tab, "Messages kept %", "5%")
+  expect text_of(tab, "#flow-3 small").starts_with("Keeps 5% ")
+}
+
+test "a price that's turned down gets the range and the decimals" {
+  tab = open_tab("/")
+  enter(tab, "Price of a server $/month", each("1.2k", "700,50", "700.505", "700%"))
+  expect tab.is_disabled("Undo")
+  expect tab.is_visible("“Price of a server” takes 0 to 1,000,000 with up to two decimals.")
+}
+
+test "a share of messages that's turned down gets the range and the decimals" {
+  tab = open_tab("/")
+  pick(tab, "Late parcels")
+  enter(tab, "Messages kept %", each("$5", "101%"))
+  expect tab.is_disabled("Undo")
+  expect tab.is_visible("“Messages kept” takes 0 to 100 with up to two decimals.")
 }
