@@ -1,4 +1,4 @@
-import test_tabs { BrowserTab, css, open_tab, role }
+import test_tabs { BrowserTab, css, open_blank_tab, open_tab, role }
 import ../steps { enter, pick, text_of, total }
 
 with test_tabs
@@ -72,4 +72,55 @@ test "a share of messages that's turned down gets the range and the decimals" {
   enter(tab, "Messages kept %", each("$5", "101%"))
   expect tab.is_disabled("Undo")
   expect tab.is_visible("“Messages kept” takes 0 to 100 with up to two decimals.")
+}
+
+const whole = "needs a whole number from"
+
+test "each number field takes its own sign and no other, and otherwise says what it takes" {
+  set_time_limit(120s)
+  (card, name, unit, takes) = each(
+    ("", "Price of a server", "$/month", "takes 0 to 1,000,000 with up to two decimals"),
+    ("", "Spare servers", "", "{whole} 0 to 1,000"),
+    ("", "Disk", "GB", "{whole} 1 to 10,000,000"),
+    ("", "Fill it up to", "%", "{whole} 1 to 100"),
+    ("", "Throughput", "MB/s", "{whole} 1 to 10,000,000"),
+    ("", "Load it up to", "%", "{whole} 1 to 100"),
+    ("", "Disk's part of the price", "%", "{whole} 0 to 100"),
+    ("Truck pings", "Message size", "bytes", "{whole} 1 to 10,000,000"),
+    ("Truck pings", "Messages at its peak", "/h", "{whole} 0 to 10,000,000,000"),
+    ("Late parcels", "Messages kept", "%", "takes 0 to 100 with up to two decimals"),
+    ("Late parcels", "Days kept", "", "{whole} 1 to 3,650"),
+    ("Late parcels", "Copies", "", "{whole} 1 to 9"),
+    ("Warehouse load", "Reads per message", "", "{whole} 1 to 1,000"),
+    ("Warehouse load", "Takes", "hours", "{whole} 1 to 24"),
+  )
+  typed = each("$7", "7%", "$7%")
+  label = "{name} {unit}".trim()
+  tab = open_tab("/")
+  if card != "" { pick(tab, card) }
+  enter(tab, label, typed)
+  if (typed, unit) is ("$7", "$/month") | ("7%", "%") {
+    expect tab.value(label) is "7" | "7.00" and not shows_a_warning(tab)
+  } else {
+    expect tab.is_disabled("Undo") and tab.is_visible("“{name}” {takes}.")
+  }
+}
+
+test "a price is read as the browser's language writes it, with or without its sign" {
+  set_time_limit(120s)
+  (language, typed, meant) = each(
+    ("en-US", "1,000.50", "$9,004.50"),
+    ("en-US", "700,50", "$5,760.00"),
+    ("en-US", "1.000", "$5,760.00"),
+    ("de-DE", "700,50", "$6,304.50"),
+    ("de-DE", "700.50", "$6,304.50"),
+    ("de-DE", "1,000", "$5,760.00"),
+    ("ar-EG", "٧٠٠٫٥", "$6,304.50"),
+  )
+  tab = open_blank_tab()
+  tab.set_language(language)
+  tab.visit("/")
+  tab.type("Price of a server $/month", "{each("", "$")}{typed}")
+  tab.focus("Spare servers")
+  expect total(tab) == "9 servers · {meant}"
 }
