@@ -59,7 +59,6 @@ body { background: var(--paper); }
 .fields .input input { width: 100%; min-width: 0; }
 .fields .input::after { content: attr(data-unit); padding-inline-end: 0.375rem; color: var(--muted-foreground); font-weight: 400; }
 .fields output { padding-block: 0.4rem; font-weight: 400; }
-.fields .input:has(:invalid) { outline: 2px solid var(--destructive); }
 
 .toasts { --toasts-inset: auto auto 1rem 1rem; }
 

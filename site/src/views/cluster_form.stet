@@ -1,19 +1,20 @@
 // The settings for the servers, and for how their price is shared out.
-import ../rules/cluster { max_rating, max_spares }
+import ../rules/cluster { Usd, max_price, max_rating, max_spares }
+import ../rules/flow { Hundredths }
 import ../state { change }
-import ./inputs { CountField, Field, Switch }
+import ./inputs { CountField, DecimalField, Switch }
 
 pub view ClusterForm() {
   cluster = state.sheet.cluster
 
   <div class="fields">
-    <Field label="Price of a server" unit="$/month">
-      <input
-        inputmode="decimal"
-        value={cluster.monthly_price}
-        on.change={change(it => it.cluster.monthly_price = value)}
-      />
-    </Field>
+    <DecimalField
+      label="Price of a server"
+      amount={Hundredths.units(cluster.monthly_price.units)}
+      most={max_price.to_int(:down)}
+      unit="$/month"
+      on.enter={change(it => it.cluster.monthly_price = Usd.units(value.units))}
+    />
     <CountField
       label="Spare servers"
       count={cluster.spares}

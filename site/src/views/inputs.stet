@@ -1,16 +1,25 @@
 // Fields that take effect at Enter or when they're left, so that half a number is never saved.
 // No field has type="number", since a browser drops its letters, and would take 1.2k for 1.2.
+import browser
 import unicode
 import widgets/toasts
-import ../rules/flow { Name, max_name_length }
+import ../rules/flow { Hundredths, Name, max_name_length }
 import ../typed_count
+import ../typed_decimal
 import ../words
 
-pub view Field(label: Str, unit: Str = "", children: view()) {
+view Field(label: Str, unit: Str = "", children: view()) {
   <label>
     {label}
     <span class="input" data-unit={unit}>children()</span>
   </label>
+}
+
+// A field that shows $ or % also takes that sign, where it's usually written.
+fn without_sign(typed: Str, unit: Str) -> Str {
+  text = unicode.trim(typed)
+  if unit.starts_with("$") { return text.strip_prefix("$") else typed }
+  if unit == "%" { text.strip_suffix("%") else typed } else { typed }
 }
 
 pub view CountField(
@@ -22,7 +31,7 @@ pub view CountField(
   on.enter: Int,
 ) {
   fn enter(typed: Str) {
-    if typed_count.parse(typed) is some(number) and least <= number <= most {
+    if typed_count.parse(without_sign(typed, unit)) is some(number) and least <= number <= most {
       on.enter(number)
     } else {
       toasts.show(
@@ -34,6 +43,27 @@ pub view CountField(
 
   <Field label={label} unit={unit}>
     <input inputmode="numeric" value={words.count(count)} on.change={enter(value)}/>
+  </Field>
+}
+
+// This goes by the browser's language. `locale.decimal_mark` would go by the page's.
+fn has_decimal_comma() -> Bool { NumberFormat(navigator.language).format(0.5).has(',') }
+
+pub view DecimalField(label: Str, amount: Hundredths, most: Int, unit: Str, on.enter: Hundredths) {
+  fn enter(typed: Str) {
+    parsed = typed_decimal.parse(without_sign(typed, unit), has_decimal_comma())
+    if parsed is some(number) and 0 <= number.units <= most * 100 {
+      on.enter(number)
+    } else {
+      toasts.show(
+        "“{label}” takes 0 to {words.count(most)} with up to two decimals.",
+        kind: :warning,
+      )
+    }
+  }
+
+  <Field label={label} unit={unit}>
+    <input inputmode="decimal" value="{amount}" on.change={enter(value)}/>
   </Field>
 }
 

@@ -7,7 +7,7 @@ import ../rules/profile { Profile, max_rate }
 import ../selection
 import ../state
 import ../words
-import ./inputs { CountField, Field, Switch }
+import ./inputs { CountField, DecimalField, Switch }
 import ./profile_editor { ProfileEditor }
 
 const first_batch = Batch { start: 1, hours: 4 }
@@ -70,13 +70,13 @@ view FeedFields(feed: Feed, on.edit: Feed) {
 }
 
 view FilterFields(filter: Filter, on.edit: Filter) {
-  <Field label="Messages kept" unit="%">
-    <input
-      inputmode="decimal"
-      value={filter.percent_kept}
-      on.change={on.edit(Filter { ..filter, percent_kept: value })}
-    />
-  </Field>
+  <DecimalField
+    label="Messages kept"
+    amount={filter.percent_kept}
+    most={100}
+    unit="%"
+    on.enter={on.edit(Filter { ..filter, percent_kept: value })}
+  />
   <KeepingFields keeping={filter.keeping} on.edit={on.edit(Filter { ..filter, keeping: value })}/>
   <Switch
     label="Trims or adds to each message"
