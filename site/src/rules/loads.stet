@@ -107,6 +107,8 @@ pub fn follow(sheet: Sheet) -> List<Load> {
   var loads = List<Load>(), outputs = Map<Int, Volume>()
   for at, flow in sheet.flows {
     invariant every id, volume in outputs { volume.exact() == messages_in(sheet.flows[..at], id) }
+
+    // The loads so far are right, which by the end is the claim above.
     invariant are_loads_of(loads, sheet.flows[..at])
 
     input = if flow.source() is some(source) {

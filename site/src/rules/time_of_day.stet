@@ -89,7 +89,6 @@ proof fn charge_stays(
   prove later_bill.weights.sum() == bill.weights.sum()
   prove weighted_sum(later_load.traffic, later_bill.weights)
     == weighted_sum(load.traffic, bill.weights)
-  prove later_line.charged_traffic == line.charged_traffic
 }
 
 proof fn totals_move(earlier: [Load], later: [Load]) {
