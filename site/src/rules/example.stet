@@ -1,6 +1,7 @@
 // The sheet that a first visit shows.
 import ./flow {
-  Batch, Days, Feed, Filter, Flow, Keeping, Kind, MessageSize, Portion, Reader, Reads,
+  Batch, Days, Feed, Filter, Flow, Growth, Keeping, Kind, MessageSize, Portion, Reader, Reads,
+  Season, no_season,
 }
 import ./profile { Pattern, Profile, Rate, shape_of }
 import ./sheet { Sheet }
@@ -10,9 +11,16 @@ const fleet = 1
 const support = 2
 const analytics = 3
 
-fn feed(message_bytes: MessageSize, peak: Rate, pattern: Pattern, days: Days = 7) -> Kind {
+fn feed(
+  message_bytes: MessageSize,
+  peak: Rate,
+  pattern: Pattern,
+  days: Days = 7,
+  growth: Growth = 0,
+  season: Season = no_season,
+) -> Kind {
   profile = Profile { peak, shape: shape_of(pattern) }
-  :feed(Feed { message_bytes, profile, keeping: Keeping { days } })
+  :feed(Feed { message_bytes, profile, keeping: Keeping { days }, growth, season })
 }
 
 fn filter(source: Int, percent_kept: Portion, days: Days = 7) -> Kind {
@@ -24,13 +32,14 @@ fn reader(source: Int, reads: Reads = 1, batch: Batch? = none) -> Kind {
 }
 
 const nightly = Batch { start: 1, hours: 3 }
+const holidays: Season = [100, 100, 100, 100, 100, 100, 100, 100, 100, 100, 150, 200]
 
 const flows: List<Flow> = [
   Flow {
     id: 1,
     name: "Parcel scans",
     team: depots,
-    kind: feed(900, 60_000_000, :two_waves, days: 4),
+    kind: feed(900, 60_000_000, :two_waves, days: 4, growth: 3, season: holidays),
   },
   Flow { id: 2, name: "Tracking page", team: support, kind: reader(1, reads: 3) },
   Flow { id: 3, name: "Late parcels", team: support, kind: filter(1, 4, days: 30) },
@@ -51,6 +60,7 @@ const flows: List<Flow> = [
     team: fleet,
     kind: feed(500, 180_000_000, :working_day, days: 1),
     is_proposed: true,
+    start: :april,
   },
   Flow { id: 11, name: "Arrival forecasts", team: analytics, kind: reader(10, reads: 4) },
 ]

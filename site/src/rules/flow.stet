@@ -1,6 +1,7 @@
 // A flow is one line of the sheet: a feed, a filtered stream or a reader. The first two are
 // streams, which keep their messages and can be read.
 import json { Json }
+import ./calendar { Month }
 import ./profile { Profile }
 import ./units { Hour }
 
@@ -9,6 +10,9 @@ pub const max_message_bytes = 10_000_000
 pub const max_days = 3650
 pub const max_copies = 9
 pub const max_reads = 1000
+pub const min_growth = -50
+pub const max_growth = 100
+pub const max_season = 1000
 
 pub type Name = Text where 1 <= it.char_count() <= max_name_length
 pub type MessageSize = Int where 1 <= it <= max_message_bytes
@@ -18,10 +22,24 @@ pub type Hundredths = Decimal(2)
 pub type Portion = Hundredths where 0 <= it <= 100
 pub type Reads = Int where 1 <= it <= max_reads
 pub type BatchHours = Int where 1 <= it <= 24
+pub type Growth = Hundredths where min_growth * 100 <= it.units <= max_growth * 100
+pub type SeasonPercent = Int where 0 <= it <= max_season
+
+// A percentage for each calendar month, from January on.
+pub type Season = List<SeasonPercent> where it.size == 12, "must have each of the 12 months"
+
+pub const no_season: Season = List.filled(12, 100)
 
 pub data Keeping { days: Days = 7, copies: Copies = 3 }
 
-pub data Feed { message_bytes: MessageSize, profile: Profile, keeping: Keeping = Keeping {} }
+// `growth` is a percentage a month. Only the year's plan reads it and the season.
+pub data Feed {
+  message_bytes: MessageSize,
+  profile: Profile,
+  keeping: Keeping = Keeping {},
+  growth: Growth = 0,
+  season: Season = no_season,
+}
 
 // A filter reads all of its source, and keeps some of it. Without a `message_bytes` of its own, its
 // messages are as large as the source's.
@@ -48,8 +66,15 @@ pub type Kind = feed(Feed) | filter(Filter) | reader(Reader)
 
 pub Kind is Json { tag = :member("type") }
 
-// `team` is the owner's position among the sheet's teams.
-pub data Flow { key id: Int, name: Name, team: Size, kind: Kind, is_proposed: Bool = false }
+// `team` is the owner's position among the sheet's teams. Without a `start`, it's already running.
+pub data Flow {
+  key id: Int,
+  name: Name,
+  team: Size,
+  kind: Kind,
+  is_proposed: Bool = false,
+  start: Month? = none,
+}
 
 pub Flow is Json
 

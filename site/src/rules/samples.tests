@@ -4,6 +4,9 @@ import ./profile { Pattern, Profile, Rate, shape_of }
 import ./sheet { Sheet }
 import ./units { Hour }
 
+// The example, as the page saved it before it could plan a year.
+pub const old_save: Str = embed "fixtures/example_before_plans.json"
+
 fn burst(messages: Rate, at: Hour) -> Feed {
   profile = Profile.of(List.filled_by(24, hour => if hour == at { messages } else { 0 }))
   Feed { message_bytes: 1000, profile, keeping: Keeping { days: 1, copies: 3 } }

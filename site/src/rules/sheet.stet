@@ -1,6 +1,7 @@
 // The document that a person edits. No change can leave a flow without its team or its source.
 import json { Json }
 import unicode
+import ./calendar { Month }
 import ./cluster { Cluster }
 import ./flow { Flow, Name }
 
@@ -15,14 +16,15 @@ pub const max_teams = max_flows
 pub type Sheet {
   pub title: Name,
   pub cluster: Cluster,
+  pub first_month: Month = :january,
+  pub keeps_servers: Bool = false,
   pub readonly teams: List<Name>,
   pub readonly flows: List<Flow>,
 } where flows.size <= max_flows, "has too many flows"
-  claim @teams.size > 0, "needs a team"
-  claim every flow in @flows { flow.team < @teams.size }, "has a flow whose team is missing"
+  claim @teams.size > 0
+  claim every flow in @flows { flow.team < @teams.size }
   // Since a source comes first, nothing can feed itself.
-  claim every at, flow in @flows { can_follow(@flows[..at], flow) },
-    "has a flow whose id is taken, or whose source isn't an earlier stream"
+  claim every at, flow in @flows { can_follow(@flows[..at], flow) }
 
 pub Sheet is Json
 
@@ -91,6 +93,7 @@ pub spec fn has_lost_source(kept: [Flow], flow: Flow) -> Bool {
 // Leaves out the flows that have these ids, and all that depend on them.
 pub fn Sheet.without(self, ids: [Int]) -> Sheet {
   claim result.title == @title and result.teams == @teams and result.cluster == @cluster
+  claim result.first_month == @first_month and result.keeps_servers == @keeps_servers
   claim every flow in result.flows { @flows.has(flow) and not ids.has(flow.id) }
 
   // Nothing else goes, and the rest stay in order.
@@ -117,7 +120,7 @@ pub fn Sheet.without(self, ids: [Int]) -> Sheet {
     proof filter_same(@flows[..at], done => has_id(before, done.id), done => has_id(kept, done.id))
   }
 
-  Sheet { title: @title, cluster: @cluster, teams: copy @teams, flows: kept }
+  Sheet { ..copy self, flows: kept }
 }
 
 // The flows that read this one, directly or through filters.

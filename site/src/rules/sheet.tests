@@ -1,5 +1,7 @@
-import ./flow { Feed, Filter, Reader }
+import ./example
+import ./flow { Feed, Filter, Reader, no_season }
 import ./profile { Profile, shape_of }
+import ./samples { old_save }
 
 fn feed(id: Int, team: Size = 0) -> Flow {
   profile = Profile { peak: 10, shape: shape_of(:steady) }
@@ -87,6 +89,36 @@ test "a saved sheet reads back, unless its links are broken" {
   expect json.try_decode<Sheet>(text.replace(`"source":4`, `"source":3`)) is none
   expect json.try_decode<Sheet>(text.replace(`"id":5`, `"id":1`)) is none
   expect json.try_decode<Sheet>(text.replace(`"team":0`, `"team":1`)) is none
+}
+
+test "a sheet that was saved before there were plans opens with the defaults" {
+  sheet = json.decode<Sheet>(old_save)
+  expect sheet.first_month == :january and not sheet.keeps_servers and sheet.flows.size == 11
+  for flow in sheet.flows {
+    expect flow.start is none
+    if flow.kind is :feed(feed) { expect feed.growth == 0 and feed.season == no_season }
+  }
+}
+
+test "the plan's settings read back, unless one is out of range" {
+  sheet = Sheet { ..example.parcel_network(), first_month: :october, keeps_servers: true }
+  text = json.encode(sheet)
+  expect json.try_decode<Sheet>(text) == sheet
+  (was, now) = each(
+    (`"growth":3.00`, `"growth":-50.01`),
+    (`"growth":3.00`, `"growth":100.01`),
+    ("150,200]", "150,1001]"),
+    ("150,200]", "150]"),
+    ("april", "spring"),
+  )
+  expect json.try_decode<Sheet>(text.replace(was, now)) is none
+}
+
+test "a removal and an approval keep the plan's settings" {
+  var sheet = Sheet { ..example.parcel_network(), first_month: :october, keeps_servers: true }
+  sheet = sheet.without([1])
+  sheet.approve_proposal()
+  expect sheet.first_month == :october and sheet.keeps_servers and sheet.flow(10)?.start == :april
 }
 
 test "a full sheet takes no more flows, but can still be edited" {
