@@ -1,5 +1,6 @@
 // Small sheets that several tests share. They have the example's servers.
-import ./flow { Feed, Flow, Keeping }
+import ./calendar { Month }
+import ./flow { Days, Feed, Filter, Flow, Growth, Keeping, Season, no_season }
 import ./profile { Pattern, Profile, Rate, shape_of }
 import ./sheet { Sheet }
 import ./units { Hour }
@@ -27,5 +28,29 @@ pub fn archive(peak: Rate, pattern: Pattern) -> Sheet {
   feed = Feed { message_bytes: 10_000_000, profile, keeping: Keeping { days: 3650, copies: 3 } }
   var sheet = Sheet("Archive", "Depots")
   sheet.put(Flow { id: 1, name: "Depot videos", team: 0, kind: :feed(feed) })
+  sheet
+}
+
+// One steady feed of Fleet's, which adds 0.36 TB a day in its three copies.
+pub fn steady_feed(
+  days: Days,
+  growth: Growth = 0,
+  season: Season = no_season,
+  start: Month? = none,
+  peak: Rate = 5_000_000,
+) -> Sheet {
+  profile = Profile { peak, shape: shape_of(:steady) }
+  feed = Feed { message_bytes: 1000, profile, keeping: Keeping { days, copies: 3 }, growth, season }
+  var sheet = Sheet("Steady", "Fleet")
+  sheet.put(Flow { id: 1, name: "Van pings", team: 0, kind: :feed(feed), start })
+  sheet
+}
+
+// The steady feed starts in April, and Analytics keeps half of it for 60 days.
+pub fn late_feed_and_filter(filter_start: Month?) -> Sheet {
+  var sheet = steady_feed(90, start: :april)
+  sheet.add_team("Analytics")
+  filter = Filter { source: 1, percent_kept: 50, keeping: Keeping { days: 60, copies: 3 } }
+  sheet.put(Flow { id: 2, name: "Half", team: 1, kind: :filter(filter), start: filter_start })
   sheet
 }
