@@ -11,9 +11,6 @@ import ./usage { are_loads_of, covers_feed, feeds_are_covered }
 pub data Estimate { loads: List<Load>, demand: Demand, sizing: Sizing, bill: Bill }
 
 pub fn Estimate.of(sheet: Sheet) -> Estimate {
-  spec cluster = sheet.cluster
-  spec in_service = result.sizing.total - cluster.spares
-
   // No sheet overflows a number, or leaves idle capacity below zero.
   claim never panics
 
@@ -24,6 +21,29 @@ pub fn Estimate.of(sheet: Sheet) -> Estimate {
   claim every at, flow in sheet.flows {
     if flow.kind is :feed(feed) { covers_feed(result.loads[at], feed) }
   }
+
+  // So all that's claimed below holds for it.
+  claim result == Estimate.for_loads(follow(sheet), sheet)
+
+  loads = follow(sheet)
+  proof feeds_are_covered(loads, sheet.flows)
+  Estimate.for_loads(loads, sheet)
+}
+
+// Each of the sheet's flows has a load, which belongs to its team.
+pub spec fn are_loads_for(loads: [Load], sheet: Sheet) -> Bool {
+  loads.size == sheet.flows.size
+    and every at, load in loads { load.is_in_range() and load.team == sheet.flows[at].team }
+}
+
+// Sizes and bills the typed figures, or a month of the plan.
+pub fn Estimate.for_loads(take loads: List<Load>, sheet: Sheet) -> Estimate {
+  spec cluster = sheet.cluster
+  spec in_service = result.sizing.total - cluster.spares
+
+  proved require are_loads_for(loads, sheet)
+  claim never panics
+  claim result.loads == old loads
 
   // The flows are added hour by hour, and no hour is busier than the one that's named.
   claim result.demand.stored == result.loads.sum(load => load.stored)
@@ -82,8 +102,6 @@ pub fn Estimate.of(sheet: Sheet) -> Estimate {
     is_fair_line(result.bill.lines[at], load, result.bill.weights, cluster, result.bill.per_server)
   }
 
-  loads = follow(sheet)
-  proof feeds_are_covered(loads, sheet.flows)
   demand = add_up(loads)
   sizing = size(demand, sheet.cluster)
   bill = draw_up(loads, sheet.teams.size, weigh_hours(demand), sizing, sheet.cluster)

@@ -2,7 +2,7 @@
 // streams, which keep their messages and can be read.
 import json { Json }
 import ./calendar { Month }
-import ./profile { Profile }
+import ./profile { Profile, Rate }
 import ./units { Hour }
 
 pub const max_name_length = 60
@@ -87,4 +87,18 @@ pub fn Flow.source(self) -> Int? {
     :filter(filter) => filter.source
     :reader(reader) => reader.source
   }
+}
+
+pub fn Flow.keeping(self) -> Keeping? {
+  match @kind {
+    :feed(feed) => feed.keeping
+    :filter(filter) => filter.keeping
+    :reader(_) => none
+  }
+}
+
+// Only a feed has a peak, so any other flow stays as it is.
+pub fn Flow.with_peak(self, peak: Rate) -> Flow {
+  :feed(feed) = @kind else return self
+  Flow { ..self, kind: :feed(Feed { ..feed, profile: Profile { ..feed.profile, peak } }) }
 }

@@ -4,6 +4,7 @@ import unicode
 import ./calendar { Month }
 import ./cluster { Cluster }
 import ./flow { Flow, Name }
+import ./profile { Rate }
 
 // Checking the links takes time that grows with the square of the number of flows, and a sheet may
 // come from a stranger's file.
@@ -174,6 +175,11 @@ pub fn Sheet.put(edit self, flow: Flow) {
   }
 
   @flows = flows
+}
+
+// Gives each feed the peak that's at its position.
+pub fn Sheet.with_peaks(self, peaks: [Rate]) -> Sheet {
+  Sheet { ..self, flows: List.filled_by(@flows.size, at => @flows[at].with_peak(peaks[at])) }
 }
 
 pub fn Sheet.approve_proposal(edit self) {
