@@ -6,6 +6,7 @@ import widgets/toasts
 import ./rules/estimate { Estimate }
 import ./rules/example
 import ./rules/proposal { Proposal }
+import ./rules/schedule
 import ./rules/sheet { Refusal, Sheet }
 import ./statement
 import ./words
@@ -21,6 +22,7 @@ pub live sheet = @store.value
 pub live figures = Estimate.of(@sheet)
 pub live proposal = Proposal.of(@sheet, @figures)
 pub live bill_entries = statement.entries(@sheet.teams, @figures.bill, @proposal?.today.bill)
+pub live starts = schedule.starts_of(@sheet)
 pub live is_save_unreadable = @store.is_unreadable
 pub live can_undo = @history.can_undo()
 pub live can_redo = @history.can_redo()

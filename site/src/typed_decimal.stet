@@ -15,12 +15,14 @@ pub fn parse(typed: Str, has_decimal_comma: Bool) -> Hundredths? {
   Hundredths.read("{whole.replace(",", "")}{text[whole.size..]}")
 }
 
-// Some keyboards have digits and a point of their own.
+// Some keyboards have digits and a point of their own, and typeset text has its own minus sign.
 fn in_ascii(typed: Str) -> Text {
   var text = ""
   for character in typed.chars {
     if unicode.digit_value(character) is some(digit) {
       text.add("{digit}")
+    } else if character == '−' {
+      text.push('-')
     } else {
       text.push_char(if character is '٫' | '．' { '.' } else { character })
     }

@@ -17,6 +17,9 @@ expect parse(each("700,50", "0,500", ",500", "1000,000", "1,0,000", "1.5,0", "1e
   is none
 
 expect parse(each("1,000", "1,000.50", "1.000,50"), comma) is none
+expect parse(each("-1.25", "−1.25", "−1,25"), comma) == -1.25
+expect parse(each("-.5", "−0.50"), point) == -0.5
+expect parse(each("−", "−−1", "1−", "−1,25"), point) is none
 
 test "whatever price the page writes, it reads back" (price: Price) {
   expect parse("{price}", each(point, comma))?.units == price.units

@@ -5,6 +5,7 @@ import ./rules/sheet { Refusal, max_flows, max_teams }
 import ./rules/units { Bytes, Hour, Servers, seconds_per_hour }
 
 pub fn count(number: i128) -> Text {
+  if number < 0 { return "−{count(-number)}" }
   if number < 1000 { "{number}" } else { "{count(number / 1000)},{Int(number % 1000).zero_pad(3)}" }
 }
 

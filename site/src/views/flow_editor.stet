@@ -8,6 +8,7 @@ import ./advice { BestStartButton, GrowthSteps }
 import ./inputs { NameInput, Switch }
 import ./kind_fields { KindFields }
 import ./parts { KindIcon, color_of }
+import ./plan_fields { PlanFields }
 
 pub view FlowEditor(flow: Flow, at: Size) {
   <div id="editor" class="fields team-{color_of(flow.team)}" tabindex="-1">
@@ -55,6 +56,7 @@ pub view FlowEditor(flow: Flow, at: Size) {
     if flow.kind is :reader(reader) and reader.batch is some(batch) {
       <BestStartButton flow={flow} reader={reader} batch={batch}/>
     }
+    <PlanFields flow={flow} at={at}/>
   </div>
 }
 
