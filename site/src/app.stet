@@ -13,6 +13,7 @@ import ./views/side_panel { SidePanel }
 import ./views/team_bill { TeamBill }
 import ./views/top_bar { TopBar }
 import ./views/verdict { Verdict }
+import ./views/year_plan { YearPlan }
 
 type Shortcut = undo | redo | close_editor
 
@@ -49,6 +50,7 @@ view Page() {
       <DayChart/>
       <TeamBill/>
       <LineItems/>
+      <YearPlan/>
     </main>
     <SidePanel/>
     <OpenDialog/>

@@ -3,8 +3,10 @@
 import storage
 import extra/undo { History }
 import widgets/toasts
+import ./plan_statement
 import ./rules/estimate { Estimate }
 import ./rules/example
+import ./rules/plan { Plan }
 import ./rules/proposal { Proposal }
 import ./rules/schedule
 import ./rules/sheet { Refusal, Sheet }
@@ -23,6 +25,8 @@ pub live figures = Estimate.of(@sheet)
 pub live proposal = Proposal.of(@sheet, @figures)
 pub live bill_entries = statement.entries(@sheet.teams, @figures.bill, @proposal?.today.bill)
 pub live starts = schedule.starts_of(@sheet)
+pub live plan = Plan.of(@sheet)
+pub live plan_periods = @plan.map(year => plan_statement.periods(year))
 pub live is_save_unreadable = @store.is_unreadable
 pub live can_undo = @history.can_undo()
 pub live can_redo = @history.can_redo()

@@ -23,3 +23,15 @@ pub const example_total = "9 servers · $5,760.00"
 pub fn pick(tab: BrowserTab, name: Str) { tab.click(css(".flow-card b", text: name)) }
 
 pub fn usage(tab: BrowserTab) -> Text { text_of(tab, ".usage > *") }
+
+pub fn choose(tab: BrowserTab, command: Str) {
+  tab.click("Sheet")
+  tab.click(command)
+}
+
+// A column of the plan's table of months, with the year last.
+pub fn plan_column(tab: BrowserTab, heading: Str) -> List<Text> {
+  tab.texts(css("#plan-months td[data-label=\"{heading}\"]"))
+}
+
+pub fn plan_servers(tab: BrowserTab) -> Text { plan_column(tab, "Servers")[..12].join(" ") }

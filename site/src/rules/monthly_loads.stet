@@ -34,13 +34,13 @@ pub fn loads_by_month(sheet: Sheet) -> List<List<Load>> {
   starts = starts_of(sheet)
   before = only_started(follow(sheet), starts, already_running)
   steady = List.filled_by(12, place => steady_loads(place, sheet, starts))
-  storage = List.filled_by(sheet.flows.size, at => storage_of(
-    sheet.flows[at],
-    Intake { before: before[at].daily_bytes, months: steady.map(loads => loads[at].daily_bytes) },
-  ))
+  storage = List.filled_by(sheet.flows.size, at => storage_of(sheet.flows[at], Intake {
+    before: before[at].daily_bytes,
+    months: steady.map(loads => loads[at].daily_bytes),
+  }))
 
-  List.filled_by(12, place => List.filled_by(
-    sheet.flows.size,
-    at => Load { ..steady[place][at], stored: storage[at][place] },
-  ))
+  List.filled_by(12, place => List.filled_by(sheet.flows.size, at => Load {
+    ..steady[place][at],
+    stored: storage[at][place],
+  }))
 }

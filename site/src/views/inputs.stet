@@ -49,7 +49,14 @@ pub view CountField(
 // This goes by the browser's language. `locale.decimal_mark` would go by the page's.
 fn has_decimal_comma() -> Bool { NumberFormat(navigator.language).format(0.5).has(',') }
 
-pub view DecimalField(label: Str, amount: Hundredths, least: Int = 0, most: Int, unit: Str, on.enter: Hundredths) {
+pub view DecimalField(
+  label: Str,
+  amount: Hundredths,
+  least: Int = 0,
+  most: Int,
+  unit: Str,
+  on.enter: Hundredths,
+) {
   fn enter(typed: Str) {
     parsed = typed_decimal.parse(without_sign(typed, unit), has_decimal_comma())
     if parsed is some(number) and least * 100 <= number.units <= most * 100 {
@@ -64,7 +71,11 @@ pub view DecimalField(label: Str, amount: Hundredths, least: Int = 0, most: Int,
 
   // A phone's decimal keypad may have no minus sign.
   <Field label={label} unit={unit}>
-    <input inputmode={if least < 0 { "text" } else { "decimal" }} value="{amount}" on.change={enter(value)}/>
+    <input
+      inputmode={if least < 0 { "text" } else { "decimal" }}
+      value="{amount}"
+      on.change={enter(value)}
+    />
   </Field>
 }
 

@@ -2,14 +2,9 @@ import codec
 import csv
 import test_tabs { BrowserTab, css, open_tab, wait }
 import ../rules/flow { Flow }
-import ../steps { enter, example_total, open_with, text_of, total }
+import ../steps { choose, enter, example_total, open_with, text_of, total }
 
 with test_tabs
-
-fn choose(tab: BrowserTab, command: Str) {
-  tab.click("Sheet")
-  tab.click(command)
-}
 
 test "a blank sheet has only idle spares, until a feed is added" {
   tab = open_tab("/")

@@ -1,0 +1,4 @@
+.settings { display: flex; flex-wrap: wrap; align-items: center; gap: 0.5rem 1.5rem; }
+.settings > :global(label) { display: flex; align-items: center; gap: 0.5rem; margin: 0; }
+.settings select { width: auto; }
+.link { font: inherit; font-weight: 600; text-align: start; white-space: normal; }

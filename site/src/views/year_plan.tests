@@ -1,0 +1,133 @@
+import codec
+import test_tabs { BrowserTab, css, open_tab, wait }
+import ../rules/flow { Season }
+import ../rules/samples { late_feed_and_filter, old_save, steady_feed }
+import ../steps { choose, enter, open_with, pick, plan_column, plan_servers, text_of, total }
+
+with test_tabs
+
+fn teams_in(tab: BrowserTab, period: Str) -> Text {
+  text_of(tab, ".plan-teams td[data-label={period}]")
+}
+
+// The idle capacity and the bill.
+fn totals(tab: BrowserTab, row: Size = 12) -> Text {
+  "{plan_column(tab, "Idle capacity")[row]} of {plan_column(tab, "Bill")[row]}"
+}
+
+test "the example's plan" {
+  tab = open_tab("/")
+  expect plan_servers(tab) == "7 7 7 9 9 9 9 9 10 10 11 14"
+  expect plan_column(tab, "Month")[10..] == ["November", "December", "Year"]
+  expect plan_column(tab, "What sets the count")[7..12] == [
+    "Disk and busiest hour",
+    "Busiest hour",
+    "Busiest hour",
+    "Disk and busiest hour",
+    "Disk space",
+  ]
+  expect teams_in(tab, "Team").starts_with("Depots | Fleet | Customer care | Analytics | Depots")
+  expect teams_in(tab, "January") == "$1,107.43 | $564.45 | $703.51 | $219.32"
+  expect teams_in(tab, "December") == "$3,027.89 | $1,344.31 | $1,905.26 | $766.20"
+  expect teams_in(tab, "Year") == "$17,319.69 | $14,269.71 | $10,515.29 | $8,012.22"
+  expect plan_column(tab, "Team charges")[11..] == ["$7,043.66", "$50,116.91"]
+  expect (totals(tab, row: 11), totals(tab))
+    == ("$1,916.34 of $8,960.00", "$20,923.09 of $71,040.00")
+}
+
+test "the plan starts in October, then keeps its servers, and Undo takes each back" {
+  tab = open_tab("/")
+  tab.type("First month", "October")
+  expect plan_servers(tab) == "7 9 11 11 8 8 9 9 10 10 10 10"
+  expect (plan_column(tab, "Month")[3], plan_column(tab, "Storage")[3]) == ("January", "24.5 TB")
+  expect totals(tab) == "$25,144.69 of $71,680.00"
+    and teams_in(tab, "Year").starts_with("$17,846.11")
+  expect text_of(tab, "#plan-span").starts_with("October to September, in months of 30 days. Pick")
+
+  tab.click("Keep servers once added")
+  expect plan_servers(tab) == "7 9 11 11 11 11 11 11 11 11 11 11"
+  expect plan_column(tab, "What sets the count")[3..5] == ["Disk space", "Kept from earlier"]
+  expect totals(tab) == "$34,104.69 of $80,640.00"
+    and teams_in(tab, "Year").starts_with("$17,846.11")
+  expect text_of(tab, "#plan-span").contains("Servers are kept once added.")
+
+  tab.click("Undo")
+  expect totals(tab) == "$25,144.69 of $71,680.00" and not tab.is_checked("Keep servers once added")
+  tab.click("Undo")
+  expect totals(tab) == "$20,923.09 of $71,040.00" and tab.value("First month") == "january"
+}
+
+fn open_file(tab: BrowserTab, text: Str) {
+  tab.add_file("sheet.json", "application/json", text.bytes)
+  choose(tab, "Open a file")
+  tab.type(css("input[type=file]"), "sheet.json")
+}
+
+test "the plan's settings survive a reload, a file and a link" {
+  (keeps, expected) = each((false, "$25,144.69 of $71,680.00"), (true, "$34,104.69 of $80,640.00"))
+  (tab, other) = (open_tab("/"), open_tab("/", browser: "colleague"))
+  tab.type("First month", "October")
+  if keeps { tab.click("Keep servers once added") }
+  tab.reload()
+  expect totals(tab) == expected
+  if each("file", "link") == "file" {
+    choose(tab, "Save to a file")
+    open_file(other, tab.downloads()[0].text())
+  } else {
+    choose(tab, "Copy a link to it")
+    other.visit("/#{tab.copied()?.cut('#').1 else ""}")
+  }
+
+  wait(1s)
+  expect totals(other) == expected and other.value("First month") == "october"
+}
+
+test "an older save, file or link has twelve months like its monthly bill" {
+  tab = open_tab("/")
+  match each("save", "file", "link") {
+    "save" => tab.store(:local, "sheet", old_save)
+    "file" => open_file(tab, old_save)
+    else => tab.visit("/#sheet={codec.base64_url(old_save)}")
+  }
+
+  wait(1s)
+  expect plan_servers(tab) == "9 9 9 9 9 9 9 9 9 9 9 9"
+  expect plan_column(tab, "Bill")[..12].all(bill => bill == "$5,760.00")
+  expect totals(tab) == "$23,008.56 of $69,120.00"
+    and teams_in(tab, "Year").starts_with("$11,529.60")
+}
+
+test "the storage is the most that's held in the month" {
+  season: Season = [100, 100, 300, 200, 100, 100, 100, 100, 100, 100, 100, 100]
+  expect plan_column(open_with(steady_feed(45, season: season)), "Storage")[..7].join(", ")
+    == "16.2 TB, 16.2 TB, 37.8 TB, 43.2 TB, 37.8 TB, 21.6 TB, 16.2 TB"
+}
+
+test "a later start for a filter puts off its servers" {
+  tab = open_with(late_feed_and_filter(:february))
+  expect plan_servers(tab) == "2 2 2 8 13 17 17 17 17 17 17 17"
+  pick(tab, "Half")
+  tab.type("Starts", "August")
+  expect plan_servers(tab) == "2 2 2 6 10 13 13 15 17 17 17 17"
+  expect teams_in(tab, "Year").ends_with("| $5,316.25")
+}
+
+test "a peak that's too high is named in place of the figures, and the page still works" {
+  tab = open_with(steady_feed(1))
+  pick(tab, "Van pings")
+  enter(tab, "Growth a month %", "100")
+  tab.click("Done")
+  expect text_of(tab, "#plan-excess").starts_with(
+    "In December, Van pings would peak at more than 10,000,000,000 messages an hour, so the plan has no figures."
+  )
+  expect not text_of(tab, "#plan").contains("$") and total(tab) == "5 servers · $3,200.00"
+  tab.type("First month", "March")
+  expect text_of(tab, "#plan-excess").starts_with("In February, ")
+  tab.click("Undo")
+
+  tab.click(css("#plan-excess button"))
+  tab.type("Starts", "February")
+  expect plan_servers(tab) == "2 5 5 5 5 5 6 10 18 33 64 125"
+  expect plan_column(tab, "Bill")[12] == "$181,120.00" and tab.count(css("#plan-excess")) == 0
+  expect plan_column(tab, "What sets the count")[..2] == ["Spares only", "Copies"]
+}
