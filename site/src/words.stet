@@ -52,6 +52,12 @@ pub fn clock(hour: Hour) -> Text { "{hour.zero_pad(2)}:00" }
 
 pub fn weighted_hour(hour: Hour, weight: Weight) -> Text { "{clock(hour)} ({F64(weight) / 100.0})" }
 
+// Joins one or more items, as in "a, b and c".
+pub fn list(items: [Text]) -> Text {
+  last = items.size - 1
+  if last == 0 { items[0] } else { "{items[..last].join(", ")} and {items[last]}" }
+}
+
 fn kept(keeping: Keeping) -> Text {
   "{keeping.days.with_noun("day", "days")} × {keeping.copies.with_noun("copy", "copies")}"
 }

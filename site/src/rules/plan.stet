@@ -1,6 +1,6 @@
 // Twelve months, each of which is sized and billed as the monthly estimate is.
 import ./bill { Bill }
-import ./calendar { Month }
+import ./calendar { Month, Place }
 import ./estimate { Estimate }
 import ./monthly_loads { loads_by_month }
 import ./schedule { first_excess }
@@ -52,4 +52,9 @@ pub fn Plan.of(sheet: Sheet) -> Plan? {
   }
 
   Plan { months, year }
+}
+
+// The servers to add in a month, which is negative if some can go.
+pub fn Plan.change_in(self, place: Place) -> i128 {
+  if place == 0 { 0 } else { @months[place].servers - @months[place - 1].servers }
 }

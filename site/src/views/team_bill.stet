@@ -62,7 +62,7 @@ fn describe_busy_hours() -> Text {
   named = if hours.size == 1 {
     "The only busy hour, with its weight, is {hours[0]}."
   } else {
-    "The busy hours, with their weights, are {hours[..hours.size - 1].join(", ")} and {hours[hours.size - 1]}."
+    "The busy hours, with their weights, are {words.list(hours)}."
   }
 
   "{named} An hour weighs 1 for each point that its traffic is above {busy_percent}% of the busiest hour's, and each stream and reader is charged for the weighted average of its own traffic."

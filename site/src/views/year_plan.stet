@@ -6,6 +6,7 @@ import ../selection
 import ../state { change }
 import ../words
 import ./inputs { Switch }
+import ./plan_chart { PlanChart }
 import ./plan_tables { PlanTables }
 
 pub view YearPlan() {
@@ -37,6 +38,7 @@ pub view YearPlan() {
         on.flip={change(it => it.keeps_servers = value)}
       />
     </div>
+    if state.plan is some(plan) { <PlanChart plan={plan}/> }
     if state.plan_periods is some(periods) { <PlanTables periods={periods}/> } else { <TooHigh/> }
   </section>
 }
