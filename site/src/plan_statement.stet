@@ -5,18 +5,37 @@ import ./rules/units { Bytes, Cents, Servers }
 
 pub data Capacity { servers: Servers, cause: Text, stored: Bytes }
 
-// The year has no `capacity`.
-pub data Period { name: Text, capacity: Capacity?, teams: List<Cents>, idle: Cents, bill: Cents }
+// The year has no `capacity`. `change` is how many cents the proposal adds to the bill.
+pub data Period {
+  name: Text,
+  capacity: Capacity?,
+  teams: List<Cents>,
+  idle: Cents,
+  bill: Cents,
+  change: i128,
+}
 
 pub Period is fields.Fields
 
-fn Period.of(name: Text, capacity: Capacity?, costs: Costs) -> Period {
-  Period { name, capacity, teams: costs.teams, idle: costs.idle, bill: costs.bill }
+fn Period.of(name: Text, capacity: Capacity?, costs: Costs, without: Costs) -> Period {
+  Period {
+    name,
+    capacity,
+    teams: costs.teams,
+    idle: costs.idle,
+    bill: costs.bill,
+    change: costs.bill - without.bill,
+  }
 }
 
-pub fn periods(plan: Plan) -> List<Period> {
-  months = plan.months.map(month => Period.of(month.month.label, capacity_of(month), month.costs))
-  months + [Period.of("Year", none, plan.year)]
+// `without` is the plan without the proposal, or the same plan if there's none.
+pub fn periods(plan: Plan, without: Plan) -> List<Period> {
+  var rows = List<Period>()
+  for place, month in plan.months {
+    rows.push(Period.of(month.month.label, capacity_of(month), month.costs, without.months[place].costs))
+  }
+
+  rows + [Period.of("Year", none, plan.year, without.year)]
 }
 
 fn capacity_of(month: PlannedMonth) -> Capacity {

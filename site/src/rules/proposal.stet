@@ -2,6 +2,7 @@
 import ./bill { Bill, Line }
 import ./estimate { Estimate }
 import ./flow { Flow }
+import ./plan { Plan }
 import ./sheet { Sheet, has_id, has_lost_source }
 
 // `flows` has those that are marked as proposed, and all that depend on them. The amounts are in
@@ -83,4 +84,10 @@ pub fn Proposal.of(sheet: Sheet, proposed: Estimate) -> Proposal? {
     bill_change: proposed.bill.total - today.bill.total,
     today,
   }
+}
+
+// The year that a proposal is compared with. Returns none if nothing is proposed.
+pub fn plan_without_proposal(sheet: Sheet) -> Plan? {
+  if not sheet.flows.any(flow => flow.is_proposed) { return none }
+  Plan.of(running_part(sheet))
 }

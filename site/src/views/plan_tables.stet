@@ -29,7 +29,7 @@ view MonthTable(periods: List<Period>) {
 }
 
 fn month_columns() -> List<Column> {
-  [
+  var columns: List<Column> = [
     column("name", "Month", sortable: false),
     number_column("servers", "Servers"),
     column("cause", "What sets the count", has_data: false),
@@ -38,6 +38,9 @@ fn month_columns() -> List<Column> {
     number_column("idle", "Idle capacity"),
     column("bill", "Bill", numeric: true, cell_class: "card-top", has_data: false),
   ]
+  if state.proposal is not none { columns.push(number_column("change", "Proposal adds")) }
+
+  columns
 }
 
 view MonthCell(period: Period, field: Str) {
@@ -48,6 +51,7 @@ view MonthCell(period: Period, field: Str) {
     "stored" => if period.capacity is some(capacity) { "{words.bytes(capacity.stored)}" }
     "teams" => "{words.dollars(period.teams.sum())}"
     "idle" => "{words.dollars(period.idle)}"
+    "change" => <span class="adds">{words.dollars_change(period.change)}</span>
     else => "{words.dollars(period.bill)}"
   }
 }
