@@ -1,11 +1,17 @@
-// A sheet as a file or a link, and its bill as a spreadsheet.
+// A sheet as a file or a link, and its bill and its plan as spreadsheets.
 import codec
 import csv
 import json
+import ./plan_statement { Period }
+import ./rules/flow { Name }
 import ./rules/sheet { Sheet, max_teams }
+import ./rules/units { Bytes, gigabyte }
 import ./statement { Entry }
 
 const link_prefix = "sheet="
+
+// Excel needs this to read a file as UTF-8.
+const utf8_mark = "\u{feff}"
 
 // Reads a sheet that may have come from a stranger.
 pub fn from_json(text: Str) -> Sheet? {
@@ -49,6 +55,41 @@ pub fn bill_csv(entries: [Entry], has_proposal: Bool) -> Text {
     writer.end_row()
   }
 
-  // Excel needs this mark to read the file as UTF-8.
-  "\u{feff}{writer.take_text()}"
+  "{utf8_mark}{writer.take_text()}"
+}
+
+// This is exact, with as many decimals as that takes.
+fn plain_gigabytes(bytes: Bytes) -> Text {
+  var fraction = Int(bytes % gigabyte).zero_pad(9)
+  while fraction.ends_with("0") { fraction.truncate(fraction.size - 1) }
+
+  if fraction.is_empty() { "{bytes / gigabyte}" } else { "{bytes / gigabyte}.{fraction}" }
+}
+
+expect plain_gigabytes(0) == "0" and plain_gigabytes(10_000_000_000) == "10"
+expect plain_gigabytes(1) == "0.000000001" and plain_gigabytes(20_050_000_000) == "20.05"
+
+pub fn plan_csv(periods: [Period], teams: [Name], has_proposal: Bool) -> Text {
+  var writer = csv.Writer.for_people(',')
+  for heading in ["Month", "Servers", "What sets the count", "Storage (GB)"] {
+    writer.write_cell(heading)
+  }
+
+  for team in teams { writer.write_cell(team) }
+  for heading in ["Idle capacity", "Bill"] { writer.write_cell(heading) }
+  if has_proposal { writer.write_cell("Proposal adds") }
+  writer.end_row()
+
+  for period in periods {
+    var cells: List<Text> = match period.capacity {
+      some(size) => [period.name, "{size.servers}", size.cause, plain_gigabytes(size.stored)]
+      none => [period.name, "", "", ""]
+    }
+
+    for cents in period.teams + [period.idle, period.bill] { cells.push(plain_dollars(cents)) }
+    if has_proposal { cells.push(plain_dollars(period.change)) }
+    writer.write_row(cells)
+  }
+
+  "{utf8_mark}{writer.take_text()}"
 }

@@ -27,6 +27,9 @@ pub view SheetMenu() {
     <MenuItem on.click={download_bill()}>
       <Icon name={icons.sheet}/>"Download the bill as CSV"
     </MenuItem>
+    <MenuItem on.click={download_plan()}>
+      <Icon name={icons.calendar}/>"Download the plan as CSV"
+    </MenuItem>
     <hr/>
     <MenuItem on.click={download_sheet()}><Icon name={icons.download}/>"Save to a file"</MenuItem>
     <MenuItem on.click={@is_choosing_file = true}>
@@ -122,4 +125,11 @@ fn download_sheet() {
 fn download_bill() {
   bill = exchange.bill_csv(state.bill_entries, state.proposal is not none)
   Files.download(File([bill], "{state.sheet.title} bill.csv"))
+}
+
+fn download_plan() {
+  periods = state.plan_periods
+    else return toasts.show("The plan has no figures, since a peak is too high.", kind: :warning)
+  plan = exchange.plan_csv(periods, state.sheet.teams, state.proposal is not none)
+  Files.download(File([plan], "{state.sheet.title} plan.csv"))
 }

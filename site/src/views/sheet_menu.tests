@@ -2,7 +2,8 @@ import codec
 import csv
 import test_tabs { BrowserTab, css, open_tab, wait }
 import ../rules/flow { Flow }
-import ../steps { choose, enter, example_total, open_with, text_of, total }
+import ../rules/samples { steady_feed }
+import ../steps { choose, enter, example_total, open_with, plan_column, text_of, total }
 
 with test_tabs
 
@@ -109,8 +110,8 @@ test "a file or a link opens with 500 teams and 500 flows, and with no more of e
   expect tab.value("Sheet title") == title
 }
 
-fn download_csv(tab: BrowserTab) -> Text {
-  choose(tab, "Download the bill as CSV")
+fn download_csv(tab: BrowserTab, what: Str = "bill") -> Text {
+  choose(tab, "Download the {what} as CSV")
   text = tab.downloads().last()?.text() else panic("a file was downloaded")
   text.strip_prefix("\u{feff}") else panic("Excel needs this mark")
 }
@@ -153,6 +154,49 @@ test "whatever is proposed, the CSV has each column of money that the screen has
   }
 
   expect csv.rows(download_csv(tab), ',') == shown
+}
+
+test "the plan's CSV has plain numbers, and what the proposal adds until it's approved" {
+  tab = open_tab("/")
+  text = download_csv(tab, what: "plan").replace("\"", "")
+  rows = text.lines()
+  expect rows.size == 14
+    and [rows[0], rows[1], rows[12], rows[13]] == [
+      "Month,Servers,What sets the count,Storage (GB),Depots,Fleet,Customer care,Analytics,Idle capacity,Bill,Proposal adds",
+      "January,7,Disk space,14094.432,1107.43,564.45,703.51,219.32,1885.29,4480.00,0.00",
+      "December,14,Disk space,33910.857657,3027.89,1344.31,1905.26,766.20,1916.34,8960.00,640.00",
+      "Year,,,,17319.69,14269.71,10515.29,8012.22,20923.09,71040.00,7680.00",
+    ]
+  tab.click("Approve")
+  expect download_csv(tab, what: "plan").replace("\"", "").lines()
+    == rows.map(row => row.cut_last(',').0)
+}
+
+test "the plan's CSV has each amount that the screen has" {
+  var sheet = example.parcel_network()
+  sheet.first_month = :october
+  sheet.keeps_servers = each(false, true)
+  sheet.rename_team(1, "Fleet, \"north\"")
+  tab = open_with(sheet)
+  rows = csv.rows(download_csv(tab, what: "plan"), ',')
+  for at, heading in rows[0] {
+    if heading == "Storage (GB)" { continue }
+    shown = if sheet.teams.find(heading) is some(team) {
+      tab.texts(css(".plan-teams tbody tr:nth-child({team + 1}) td[data-label]"))
+        .filter(cell => cell != heading)
+    } else {
+      plan_column(tab, heading)
+    }
+
+    expect rows[1..].map(row => row[at]) == shown.map(cell => as_plain_number(cell))
+  }
+}
+
+test "a plan without figures has no CSV, but the bill still has" {
+  tab = open_with(steady_feed(1, growth: 100))
+  choose(tab, "Download the plan as CSV")
+  expect tab.is_visible("The plan has no figures, since a peak is too high.")
+  expect tab.downloads().is_empty() and download_csv(tab).contains("3200.00")
 }
 
 test "another tab can replace the sheet while a feed is being edited" {
