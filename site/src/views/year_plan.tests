@@ -131,3 +131,23 @@ test "a peak that's too high is named in place of the figures, and the page stil
   expect plan_column(tab, "Bill")[12] == "$181,120.00" and tab.count(css("#plan-excess")) == 0
   expect plan_column(tab, "What sets the count")[..2] == ["Spares only", "Copies"]
 }
+
+const notice = "Growth, seasons and starts count only in the year's plan. The rest of the page, and the bill's CSV, price the typed figures with everything running."
+
+test "while a growth, a season or a start is set, the page says what the monthly bill prices" {
+  tab = open_with(steady_feed(1))
+  tab.type("First month", "May")
+  tab.click("Keep servers once added")
+  expect tab.count(css("#typed-figures")) == 0
+
+  pick(tab, "Van pings")
+  match each("growth", "season", "start") {
+    "growth" => enter(tab, "Growth a month %", "-1")
+    "season" => enter(tab, "July %", "0")
+    else => tab.type("Starts", "May")
+  }
+
+  expect text_of(tab, "#typed-figures") == notice and total(tab) == "5 servers · $3,200.00"
+  tab.click("Undo")
+  expect tab.count(css("#typed-figures")) == 0
+}
