@@ -32,7 +32,9 @@ fn Period.of(name: Text, capacity: Capacity?, costs: Costs, without: Costs) -> P
 pub fn periods(plan: Plan, without: Plan) -> List<Period> {
   var rows = List<Period>()
   for place, month in plan.months {
-    rows.push(Period.of(month.month.label, capacity_of(month), month.costs, without.months[place].costs))
+    rows.push(
+      Period.of(month.month.label, capacity_of(month), month.costs, without.months[place].costs)
+    )
   }
 
   rows + [Period.of("Year", none, plan.year, without.year)]

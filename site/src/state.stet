@@ -26,7 +26,10 @@ pub live proposal = Proposal.of(@sheet, @figures)
 pub live bill_entries = statement.entries(@sheet.teams, @figures.bill, @proposal?.today.bill)
 pub live starts = schedule.starts_of(@sheet)
 pub live plan = Plan.of(@sheet)
-pub live plan_periods = @plan.map(year => plan_statement.periods(year, plan_without_proposal(@sheet) else year))
+
+pub live plan_periods =
+  @plan.map(year => plan_statement.periods(year, plan_without_proposal(@sheet) else year))
+
 pub live is_save_unreadable = @store.is_unreadable
 pub live can_undo = @history.can_undo()
 pub live can_redo = @history.can_redo()

@@ -13,3 +13,7 @@
 @media (max-width: 40rem) {
   #plan-chart { font-size: 0.6875rem; }
 }
+
+@media print {
+  .track { height: 5.5rem; }
+}

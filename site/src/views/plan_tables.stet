@@ -6,6 +6,8 @@ import ../state
 import ../words
 import ./parts { TeamName }
 
+const many_teams = 50
+
 pub view PlanTables(periods: List<Period>) {
   <MonthTable periods={periods}/>
   <h3>"Each team's charge"</h3>
@@ -23,7 +25,7 @@ view MonthTable(periods: List<Period>) {
   live columns = month_columns()
   live table = data_table.table(periods, period => period.name, @columns)
 
-  <data_table.Table id="plan-months" class="in-pane" table={@table} label="The plan by month">
+  <data_table.Table id="plan-months" class="pin-first" table={@table} label="The plan by month">
     view cell(period, field) { <MonthCell period={period} field={field}/> }
   </data_table.Table>
 }
@@ -45,7 +47,7 @@ fn month_columns() -> List<Column> {
 
 view MonthCell(period: Period, field: Str) {
   match field {
-    "name" => <span class.year={period.capacity is none}>{period.name}</span>
+    "name" => <span class="period" class.year={period.capacity is none}>{period.name}</span>
     "servers" => if period.capacity is some(capacity) { "{words.count(capacity.servers)}" }
     "cause" => if period.capacity is some(capacity) { "{capacity.cause}" }
     "stored" => if period.capacity is some(capacity) { "{words.bytes(capacity.stored)}" }
@@ -74,12 +76,17 @@ view TeamTable(label: Str, periods: List<Period>) {
   live one_page = data_table.Query { page_size: @rows.size }
   live table = data_table.table(@rows, row => "{row.team}", @columns, @one_page)
 
-  <data_table.Table class="in-pane plan-teams" table={@table} label={label}>
+  <data_table.Table
+    class="pin-first plan-teams"
+    class.long={@rows.size > many_teams}
+    table={@table}
+    label={label}
+  >
     view cell(row, field) {
       if field.to_int() is some(at) {
         "{row.charges[at]}"
       } else {
-        <TeamName team={row.team} name={row.name}/>
+        <span class="team"><TeamName team={row.team} name={row.name}/></span>
       }
     }
   </data_table.Table>

@@ -1,5 +1,6 @@
 import json
 import test_tabs { BrowserTab, css, open_tab }
+import ../rules/example
 import ../rules/flow { Flow }
 import ../rules/samples { late_feed_and_filter, old_save }
 import ../rules/sheet { Sheet }
@@ -41,4 +42,48 @@ test "a proposed filter adds nothing while it waits, and then more as its disk f
 
   // The feed alone has 6, 10 and then 13 servers from April, and with the filter 8, 13 and 17.
   expect additions(open_with(sheet))[2..6] == ["$0.00", "+$1,280.00", "+$1,920.00", "+$2,560.00"]
+}
+
+// Long names, more teams than fit on a screen, and amounts of up to 16 digits.
+fn crowded() -> Sheet {
+  var sheet = example.parcel_network()
+  sheet.cluster.monthly_price = 1_000_000
+  sheet.cluster.disk_gb = 1
+  sheet.cluster.disk_ceiling = 1
+  for team in 0..many_teams { sheet.add_team("{team}".pad_end(60, fill: 'W')) }
+
+  sheet
+}
+
+fn expect_nothing_cut_off(tab: BrowserTab) {
+  for part in [
+    "#plan",
+    "#plan-chart",
+    "#plan-months",
+    "[aria-label$='six months']",
+    "[aria-label$='the year']",
+  ] {
+    expect not tab.overflows_horizontally(css("{part}:not(table)"))
+  }
+}
+
+test "the plan prints after the bill, with every team and nothing cut off" {
+  set_time_limit(120s)
+  sheet = each(example.parcel_network(), crowded())
+  tab = open_with(sheet)
+  tab.resize(700, 1000)
+  expect tab.is_visible("First month")
+  tab.set_printing(true)
+  expect not tab.is_visible("First month")
+  expect tab.is_visible(css("#plan-chart")) and tab.is_visible(css("#typed-figures"))
+  expect tab.bounding_box(css("#plan")).y > tab.bounding_box(css("#bill")).y
+  expect tab.texts(css(".plan-teams td[data-label=Year]")).size == sheet.teams.size
+  expect_nothing_cut_off(tab)
+}
+
+test "the plan fits a phone" {
+  set_time_limit(120s)
+  tab = open_with(each(example.parcel_network(), crowded()))
+  tab.resize(360, 740)
+  expect_nothing_cut_off(tab)
 }
