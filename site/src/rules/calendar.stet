@@ -18,9 +18,17 @@ pub table Month | label: Str {
 // How many months after the plan's first a month comes.
 pub type Place = Int where 0 <= it < 12
 
-pub fn Month.after(self, months: Place) -> Month { Month.all[(Int(self) + months) % 12] }
+pub fn Month.after(self, months: Place) -> Month {
+  claim Int(result) == Int(self) + months or Int(result) == Int(self) + months - 12
 
-pub fn Month.place_from(self, first: Month) -> Place { (Int(self) - Int(first)).floor_mod(12) }
+  Month.all[(Int(self) + months) % 12]
+}
+
+pub fn Month.place_from(self, first: Month) -> Place {
+  claim first.after(result) == self
+
+  (Int(self) - Int(first)).floor_mod(12)
+}
 
 expect Month.october.after(3) == :january and Month.january.place_from(:october) == 3
 expect Month.october.after(0) == :october and Month.september.place_from(:october) == 11

@@ -8,6 +8,9 @@ import ./units { Bytes, Hour, Hourly, Servers }
 pub const max_flow_bytes: i128 = 100_000_000_000_000_000_000_000
 pub const max_sheet_bytes: i128 = max_flows * max_flow_bytes
 
+// In the same way, a stream gets at most this many bytes a day.
+pub const max_daily_bytes: i128 = 2_400_000_000_000_000_000
+
 // What one stream or reader asks of the cluster. `team` is its owner's position among the teams.
 pub data Load {
   team: Size,

@@ -1,7 +1,7 @@
 // Everything that's worked out from a sheet. The claims here are the rules in SPEC.md.
 import ./bill { Bill, columns_add_up, draw_up, is_fair_line, is_price_split }
 import ./busy_hours { is_weight_of, weigh_hours }
-import ./capacity { Demand, Load, Sizing, add_up, can_carry, limit_of, size }
+import ./capacity { Demand, Load, Sizing, add_up, can_carry, limit_of, max_sheet_bytes, size }
 import ./loads { follow }
 import ./sheet { Sheet }
 import ./units { Bytes, Hour }
@@ -43,7 +43,7 @@ pub fn Estimate.for_loads(take loads: List<Load>, sheet: Sheet) -> Estimate {
 
   proved require are_loads_for(loads, sheet)
   claim never panics
-  claim result.loads == old loads
+  claim result.loads == old loads and in_service <= max_sheet_bytes
 
   // The flows are added hour by hour, and no hour is busier than the one that's named.
   claim result.demand.stored == result.loads.sum(load => load.stored)

@@ -99,6 +99,13 @@ pub fn Flow.keeping(self) -> Keeping? {
 
 // Only a feed has a peak, so any other flow stays as it is.
 pub fn Flow.with_peak(self, peak: Rate) -> Flow {
+  claim result == Flow { ..self, kind: result.kind }
+  claim if @kind is :feed(feed) {
+    result.kind == :feed(Feed { ..feed, profile: Profile { peak, shape: feed.profile.shape } })
+  } else {
+    result.kind == @kind
+  }
+
   :feed(feed) = @kind else return self
   Flow { ..self, kind: :feed(Feed { ..feed, profile: Profile { ..feed.profile, peak } }) }
 }

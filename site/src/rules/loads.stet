@@ -1,5 +1,5 @@
 // Follows each feed's messages through its copies, filters and readers.
-import ./capacity { Load }
+import ./capacity { Load, max_daily_bytes }
 import ./flow { Filter, Flow, Keeping, MessageSize, Portion, Reader }
 import ./profile { Rate, Rates }
 import ./sheet { Sheet }
@@ -79,7 +79,7 @@ fn reader_load(team: Size, input: Volume, reader: Reader) -> Load {
 // Returns a flow's load, and the messages that it offers to others.
 fn pass_through(flow: Flow, input: Volume) -> (Load, Volume) {
   claim is_load_of(result.0, flow, input.exact())
-  claim result.0.is_in_range()
+  claim result.0.is_in_range() and result.0.daily_bytes <= max_daily_bytes
   claim result.1.exact() == output_of(flow, input.exact())
 
   match flow.kind {
@@ -102,7 +102,7 @@ pub fn follow(sheet: Sheet) -> List<Load> {
   claim result.size == sheet.flows.size
   claim every at, load in result { load.team == sheet.flows[at].team }
   claim are_loads_of(result, sheet.flows)
-  claim every load in result { load.is_in_range() }
+  claim every load in result { load.is_in_range() and load.daily_bytes <= max_daily_bytes }
 
   var loads = List<Load>(), outputs = Map<Int, Volume>()
   for at, flow in sheet.flows {

@@ -179,6 +179,12 @@ pub fn Sheet.put(edit self, flow: Flow) {
 
 // Gives each feed the peak that's at its position.
 pub fn Sheet.with_peaks(self, peaks: [Rate]) -> Sheet {
+  proved require peaks.size == @flows.size
+  claim never panics
+  claim result.flows.size == @flows.size
+  claim every at, flow in @flows { result.flows[at] == flow.with_peak(peaks[at]) }
+  claim identical(result, Sheet { ..self, flows: result.flows })
+
   Sheet { ..self, flows: List.filled_by(@flows.size, at => @flows[at].with_peak(peaks[at])) }
 }
 
