@@ -28,8 +28,24 @@ fn Period.of(name: Text, capacity: Capacity?, costs: Costs, without: Costs) -> P
   }
 }
 
+spec fn lists(row: Period, costs: Costs, without: Costs) -> Bool {
+  row.teams == costs.teams
+    and row.idle == costs.idle
+    and row.bill == costs.bill
+    and row.change == costs.bill - without.bill
+}
+
 // `without` is the plan without the proposal, or the same plan if there's none.
 pub fn periods(plan: Plan, without: Plan) -> List<Period> {
+  claim result.size == plan.months.size + 1
+  claim every place, month in plan.months {
+    lists(result[place], month.costs, without.months[place].costs)
+      and result[place].capacity?.servers == month.servers
+      and result[place].capacity?.stored == month.needs.demand.stored
+  }
+
+  claim lists(result[plan.months.size], plan.year, without.year)
+
   var rows = List<Period>()
   for place, month in plan.months {
     rows.push(

@@ -91,6 +91,7 @@ pub fn plan_year(sheet: Sheet) -> Plan {
   // it.
   claim every place, month in result.months {
     month.month == sheet.first_month.after(place)
+      and month.needs.loads == loads_by_month(sheet)[place]
       and month.needs == Estimate.for_loads(loads_by_month(sheet)[place], sheet)
   }
 

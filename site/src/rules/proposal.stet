@@ -20,6 +20,7 @@ pub type Proposal {
 // The sheet as it runs today.
 fn running_part(sheet: Sheet) -> Sheet {
   claim result.teams == sheet.teams and result.cluster == sheet.cluster
+  claim result.first_month == sheet.first_month and result.keeps_servers == sheet.keeps_servers
   claim result.flows == sheet.flows.filter(flow => has_id(result.flows, flow.id))
   claim every flow in sheet.flows {
     has_id(result.flows, flow.id)
@@ -88,6 +89,9 @@ pub fn Proposal.of(sheet: Sheet, proposed: Estimate) -> Proposal? {
 
 // The year that a proposal is compared with. Returns none if nothing is proposed.
 pub fn plan_without_proposal(sheet: Sheet) -> Plan? {
+  spec is_anything_proposed = any flow in sheet.flows { flow.is_proposed }
+  claim result == if is_anything_proposed { Plan.of(running_part(sheet)) } else { none }
+
   if not sheet.flows.any(flow => flow.is_proposed) { return none }
   Plan.of(running_part(sheet))
 }

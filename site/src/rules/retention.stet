@@ -53,11 +53,6 @@ pub fn most_held(intake: Intake, days_kept: Days) -> Monthly {
   claim every place, most in result { is_most_held(most, place, intake, days_kept) }
   claim every most in result { most <= days_kept * max_daily_bytes }
 
-  // A steady stream holds what the monthly estimate says.
-  claim if every added in intake.months { added == intake.before } {
-    every most in result { most == intake.before * days_kept }
-  }
-
   proof begins_full(intake, days_kept)
   turn = days_kept % month_days
   var most = List<Bytes>(), held = intake.before * days_kept

@@ -1,0 +1,174 @@
+// What a plan's reader relies on, proved from the sheet to the plan. Only the prover reads this.
+import ./bill { Bill, Line, is_fair_line }
+import ./busy_hours { Weight, weighted_sum }
+import ./calendar { Place }
+import ./capacity { Load }
+import ./cluster { Cluster }
+import ./estimate { Estimate }
+import ./flow { Flow }
+import ./loads { follow }
+import ./monthly_loads {
+  Course, is_storage_of, loads_by_month, needs_nothing, sheet_in, steady_loads,
+}
+import ./plan { plan_year }
+import ./retention { Intake, held_at }
+import ./schedule { Start, already_running, is_within_limit, peak_in, starts_of, varies }
+import ./sheet { Sheet }
+import ./units { Hourly }
+import ./usage { is_load_of, messages_in }
+
+// All the copies that a flow has on disk at a midnight, counted in days from the plan's start.
+spec fn on_disk(midnight: Int, flow: Flow, intake: Intake) -> Int {
+  match flow.kind {
+    :feed(feed) => held_at(midnight, intake, feed.keeping.days) * feed.keeping.copies
+    :filter(filter) => held_at(midnight, intake, filter.keeping.days) * filter.keeping.copies
+    :reader(_) => 0
+  }
+}
+
+// The same for the sheet's first `count` flows.
+spec fn all_on_disk(midnight: Int, sheet: Sheet, count: Int) -> Int {
+  require is_within_limit(sheet, 12) and count <= sheet.flows.size
+
+  if count <= 0 { return 0 }
+  all_on_disk(midnight, sheet, count - 1)
+    + on_disk(midnight, sheet.flows[count - 1], Course.of(sheet).intake(count - 1))
+}
+
+pub proof fn no_midnight_runs_out_of_disk(sheet: Sheet, place: Place, midnight: Int) {
+  require is_within_limit(sheet, 12) and place * 30 <= midnight <= place * 30 + 30
+  claim all_on_disk(midnight, sheet, sheet.flows.size)
+    <= (plan_year(sheet).months[place].servers - sheet.cluster.spares) * sheet.cluster.usable_disk()
+
+  storage_covers(
+    sheet,
+    plan_year(sheet).months[place].needs.loads,
+    place,
+    midnight,
+    sheet.flows.size,
+  )
+}
+
+proof fn storage_covers(sheet: Sheet, loads: [Load], place: Place, midnight: Int, count: Int) {
+  require is_within_limit(sheet, 12) and place * 30 <= midnight <= place * 30 + 30
+  require 0 <= count <= loads.size and loads.size == sheet.flows.size
+  require every at, flow in sheet.flows {
+    is_storage_of(loads[at].stored, place, flow, Course.of(sheet).intake(at))
+  }
+
+  claim all_on_disk(midnight, sheet, count) <= loads[..count].sum(load => load.stored)
+
+  if count > 0 {
+    at = count - 1
+    storage_covers(sheet, loads, place, midnight, at)
+    flow_is_covered(loads[at].stored, place, midnight, sheet.flows[at], Course.of(sheet).intake(at))
+  }
+}
+
+proof fn flow_is_covered(stored: Int, place: Place, midnight: Int, flow: Flow, intake: Intake) {
+  require is_storage_of(stored, place, flow, intake) and place * 30 <= midnight <= place * 30 + 30
+  claim on_disk(midnight, flow, intake) <= stored
+
+  unfold is_storage_of(stored, place, flow, intake)
+}
+
+pub proof fn nothing_is_needed_before_a_start(sheet: Sheet, place: Place, at: Size) {
+  require is_within_limit(sheet, 12) and at < sheet.flows.size and place < starts_of(sheet)[at]
+  claim needs_nothing(loads_by_month(sheet)[place][at])
+
+  intake = Course.of(sheet).intake(at)
+  prove intake.before == 0 and every earlier in 0..=place { intake.months[earlier] == 0 }
+  even_storage(loads_by_month(sheet)[place][at].stored, place, sheet.flows[at], intake)
+}
+
+pub proof fn needing_nothing_costs_nothing(bill: Bill, line: Line, load: Load, cluster: Cluster) {
+  require needs_nothing(load) and is_fair_line(line, load, bill.weights, cluster, bill.per_server)
+  claim line.charge.storage == 0 and line.charge.traffic == 0
+
+  no_traffic(load.traffic, bill.weights)
+}
+
+proof fn no_traffic(traffic: Hourly, weights: [Weight]) {
+  require weights.size <= 24 and every bytes in traffic { bytes == 0 }
+  claim weighted_sum(traffic, weights) == 0 and weights.sum() >= 0
+
+  if weights.size > 0 { no_traffic(traffic, weights[..weights.size - 1]) }
+}
+
+// A flow whose rate hasn't changed yet stores a day's bytes × days kept × copies.
+proof fn even_storage(stored: Int, place: Place, flow: Flow, intake: Intake) {
+  require is_storage_of(stored, place, flow, intake)
+  require every earlier in 0..=place { intake.months[earlier] == intake.before }
+  claim stored == match flow.keeping() {
+    some(keeping) => intake.before * keeping.days * keeping.copies
+    none => 0
+  }
+
+  unfold is_storage_of(stored, place, flow, intake)
+  if flow.keeping() is some(keeping) { stays_even(place, intake, keeping.days) }
+}
+
+proof fn stays_even(place: Place, intake: Intake, days: Int) {
+  require days >= 0 and every earlier in 0..=place { intake.months[earlier] == intake.before }
+  claim every midnight in 0..=place * 30 + 30 {
+    held_at(midnight, intake, days) == intake.before * days
+  }
+
+  if days > 0 { stays_even(place, intake, days - 1) }
+}
+
+pub proof fn a_steady_year_repeats_the_monthly_bill(sheet: Sheet, place: Place) {
+  require not varies(sheet)
+  claim is_within_limit(sheet, 12)
+  claim plan_year(sheet).months[place].needs == Estimate.of(sheet)
+  claim plan_year(sheet).months[place].servers == Estimate.of(sheet).sizing.total
+  claim plan_year(sheet).months[place].costs.bill == Estimate.of(sheet).bill.total
+
+  peaks_stay(sheet)
+  loads_stay(sheet, place)
+  if place > 0 { a_steady_year_repeats_the_monthly_bill(sheet, place - 1) }
+}
+
+proof fn peaks_stay(sheet: Sheet) {
+  require not varies(sheet)
+  claim every place in 0..12 {
+    every flow in sheet.flows {
+      peak_in(place, flow, sheet.first_month)
+        == if flow.kind is :feed(feed) { feed.profile.peak } else { 0 }
+    }
+  }
+}
+
+proof fn all_are_running(sheet: Sheet, count: Int) {
+  require not varies(sheet) and count <= sheet.flows.size
+  claim every at in 0..count { starts_of(sheet)[at] == already_running }
+
+  if count > 0 { all_are_running(sheet, count - 1) }
+}
+
+proof fn course_stays(sheet: Sheet, now: Start) {
+  require not varies(sheet) and is_within_limit(sheet, 12)
+  claim steady_loads(now, sheet, starts_of(sheet)) == follow(sheet)
+
+  peaks_stay(sheet)
+  all_are_running(sheet, sheet.flows.size)
+  prove identical(sheet_in(now, sheet), sheet)
+}
+
+proof fn loads_stay(sheet: Sheet, place: Place) {
+  spec loads = loads_by_month(sheet)[place]
+
+  require not varies(sheet) and is_within_limit(sheet, 12)
+
+  claim loads == follow(sheet)
+
+  course_stays(sheet, already_running)
+  prove every now in 0..12 { Course.of(sheet).months[now] == follow(sheet) } by {
+    course_stays(sheet, now)
+  }
+
+  prove every at, flow in sheet.flows { loads[at].stored == follow(sheet)[at].stored } by {
+    even_storage(loads[at].stored, place, flow, Course.of(sheet).intake(at))
+    unfold is_load_of(follow(sheet)[at], flow, messages_in(sheet.flows[..at], flow.source()))
+  }
+}
