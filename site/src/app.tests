@@ -2,7 +2,7 @@ import json
 import test_tabs { css, open_tab }
 import ./rules/example
 import ./rules/flow { Filter, Flow }
-import ./steps { enter, example_total, pick, text_of, total }
+import ./steps { enter, example_total, pick, plan_column, text_of, total }
 
 with test_tabs
 
@@ -88,6 +88,9 @@ test "a full sheet with one long chain of filters is drawn, and takes no more" {
 
   // Each of the 489 filters stores 12.474 TB.
   expect text_of(tab, "#servers") == "2,042 servers"
+
+  // January is without the 3.4 TB of Partner truck pings.
+  expect plan_column(tab, "Servers")[0] == "2,040"
   tab.click("Add a feed")
   expect tab.is_visible("A sheet holds up to 500 streams and readers.")
 }

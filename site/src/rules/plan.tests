@@ -1,6 +1,8 @@
 import json
 import ./example
-import ./flow { Season }
+import ./cluster { Cluster }
+import ./flow { Feed, Flow, Keeping, Season }
+import ./profile { Profile, max_rate, shape_of }
 import ./samples { late_feed_and_filter, old_save, steady_feed }
 
 fn plan_of(sheet: Sheet) -> Plan { Plan.of(sheet) else panic("no peak is too high") }
@@ -80,4 +82,17 @@ test "a start in the first month has an empty disk, which one that's already run
 test "a feed that's out of season keeps its old messages and its copies" {
   plan = plan_of(steady_feed(45, season: List.filled(12, 0)))
   expect plan.gigabytes()[..3] == [16_200, 5400, 0] and plan.servers()[..3] == [8, 5, 5]
+}
+
+test "the largest year on the smallest servers doesn't overflow" {
+  var sheet = Sheet("Huge", "Depots")
+  sheet.cluster = Cluster { monthly_price: 1_000_000, disk_gb: 1, disk_ceiling: 1, spares: 0 }
+  profile = Profile { peak: max_rate, shape: shape_of(:steady) }
+  feed = Feed { message_bytes: 10_000_000, profile, keeping: Keeping { days: 3650, copies: 9 } }
+  for id in 0..500 {
+    sheet.put(Flow { id, name: "Feed", team: 0, kind: :feed(feed) })
+  }
+
+  // Each feed fills 10 billion of these 10 MB disks an hour.
+  expect plan_of(sheet).year.bill == i128(max_rate) * 24 * 3650 * 9 * 500 * 1_000_000_00 * 12
 }

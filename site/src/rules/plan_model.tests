@@ -2,9 +2,10 @@
 import ./calendar { Month }
 import ./estimate { Estimate }
 import ./flow { Feed, Flow, Growth, Kind, SeasonPercent }
-import ./model { Step, build, model_bytes, model_demand }
+import ./model { Few, Step, build, model_bytes, model_demand }
 import ./plan { Plan }
 import ./profile { Profile, max_rate }
+import ./proposal { plan_without_proposal }
 import ./sheet { Sheet }
 
 type Kept = Int where 1 <= it <= 400
@@ -146,6 +147,24 @@ test "the plan matches the plain model" (year: Year, feed: Timing, timed: List<(
 
   expect plan.year.teams.map(cents => Int(cents)) == charges[..]
   expect plan.year.bill == bills and plan.year.idle == bills - charges.sum()
+}
+
+test "keeping servers changes no team's charge, and a proposal lowers no month's bill" (
+  year: Year,
+  feed: Timing,
+  timed: List<(Step, Timing)>,
+  pick: Few,
+) {
+  var sheet = build_year(year, feed, timed)
+  sheet.put(Flow { ..sheet.flows[pick % sheet.flows.size], is_proposed: true })
+  plan = Plan.of(sheet) else return
+  without = plan_without_proposal(sheet) else panic("leaving flows out raises no peak")
+  sheet.keeps_servers = not sheet.keeps_servers
+  switched = Plan.of(sheet) else panic("the switch changes no peak")
+  for place, month in plan.months {
+    expect without.months[place].costs.bill <= month.costs.bill
+    expect switched.months[place].costs.teams == month.costs.teams
+  }
 }
 
 test "with no growth, season or start, each month is the monthly bill" (
