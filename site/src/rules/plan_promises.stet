@@ -1,21 +1,16 @@
 // What a plan's reader relies on, proved from the sheet to the plan. Only the prover reads this.
 import ./bill { Bill, Line, is_fair_line }
-import ./busy_hours { Weight, weighted_sum }
 import ./calendar { Place }
 import ./capacity { Load }
 import ./cluster { Cluster }
 import ./estimate { Estimate }
 import ./flow { Flow }
 import ./loads { follow }
-import ./monthly_loads {
-  Course, is_storage_of, loads_by_month, needs_nothing, sheet_in, steady_loads,
-}
+import ./monthly_loads { Course, is_storage_of, loads_by_month, needs_nothing, steady_loads }
 import ./plan { plan_year }
 import ./retention { Intake, held_at }
 import ./schedule { Start, already_running, is_within_limit, peak_in, starts_of, varies }
 import ./sheet { Sheet }
-import ./units { Hourly }
-import ./usage { is_load_of, messages_in }
 
 // All the copies that a flow has on disk at a midnight, counted in days from the plan's start.
 spec fn on_disk(midnight: Int, flow: Flow, intake: Intake) -> Int {
@@ -68,8 +63,6 @@ proof fn storage_covers(sheet: Sheet, loads: [Load], place: Place, midnight: Int
 proof fn flow_is_covered(stored: Int, place: Place, midnight: Int, flow: Flow, intake: Intake) {
   require is_storage_of(stored, place, flow, intake) and place * 30 <= midnight <= place * 30 + 30
   claim on_disk(midnight, flow, intake) <= stored
-
-  unfold is_storage_of(stored, place, flow, intake)
 }
 
 pub proof fn nothing_is_needed_before_a_start(sheet: Sheet, place: Place, at: Size) {
@@ -77,6 +70,8 @@ pub proof fn nothing_is_needed_before_a_start(sheet: Sheet, place: Place, at: Si
   claim needs_nothing(loads_by_month(sheet)[place][at])
 
   intake = Course.of(sheet).intake(at)
+
+  // It has got nothing so far, so it has nothing to keep.
   prove intake.before == 0 and every earlier in 0..=place { intake.months[earlier] == 0 }
   even_storage(loads_by_month(sheet)[place][at].stored, place, sheet.flows[at], intake)
 }
@@ -84,15 +79,6 @@ pub proof fn nothing_is_needed_before_a_start(sheet: Sheet, place: Place, at: Si
 pub proof fn needing_nothing_costs_nothing(bill: Bill, line: Line, load: Load, cluster: Cluster) {
   require needs_nothing(load) and is_fair_line(line, load, bill.weights, cluster, bill.per_server)
   claim line.charge.storage == 0 and line.charge.traffic == 0
-
-  no_traffic(load.traffic, bill.weights)
-}
-
-proof fn no_traffic(traffic: Hourly, weights: [Weight]) {
-  require weights.size <= 24 and every bytes in traffic { bytes == 0 }
-  claim weighted_sum(traffic, weights) == 0 and weights.sum() >= 0
-
-  if weights.size > 0 { no_traffic(traffic, weights[..weights.size - 1]) }
 }
 
 // A flow whose rate hasn't changed yet stores a day's bytes × days kept × copies.
@@ -104,7 +90,6 @@ proof fn even_storage(stored: Int, place: Place, flow: Flow, intake: Intake) {
     none => 0
   }
 
-  unfold is_storage_of(stored, place, flow, intake)
   if flow.keeping() is some(keeping) { stays_even(place, intake, keeping.days) }
 }
 
@@ -124,7 +109,6 @@ pub proof fn a_steady_year_repeats_the_monthly_bill(sheet: Sheet, place: Place) 
   claim plan_year(sheet).months[place].servers == Estimate.of(sheet).sizing.total
   claim plan_year(sheet).months[place].costs.bill == Estimate.of(sheet).bill.total
 
-  peaks_stay(sheet)
   loads_stay(sheet, place)
   if place > 0 { a_steady_year_repeats_the_monthly_bill(sheet, place - 1) }
 }
@@ -152,7 +136,6 @@ proof fn course_stays(sheet: Sheet, now: Start) {
 
   peaks_stay(sheet)
   all_are_running(sheet, sheet.flows.size)
-  prove identical(sheet_in(now, sheet), sheet)
 }
 
 proof fn loads_stay(sheet: Sheet, place: Place) {
@@ -163,12 +146,8 @@ proof fn loads_stay(sheet: Sheet, place: Place) {
   claim loads == follow(sheet)
 
   course_stays(sheet, already_running)
-  prove every now in 0..12 { Course.of(sheet).months[now] == follow(sheet) } by {
-    course_stays(sheet, now)
-  }
 
   prove every at, flow in sheet.flows { loads[at].stored == follow(sheet)[at].stored } by {
     even_storage(loads[at].stored, place, flow, Course.of(sheet).intake(at))
-    unfold is_load_of(follow(sheet)[at], flow, messages_in(sheet.flows[..at], flow.source()))
   }
 }

@@ -53,7 +53,6 @@ pub fn most_held(intake: Intake, days_kept: Days) -> Monthly {
   claim every place, most in result { is_most_held(most, place, intake, days_kept) }
   claim every most in result { most <= days_kept * max_daily_bytes }
 
-  proof begins_full(intake, days_kept)
   turn = days_kept % month_days
   var most = List<Bytes>(), held = intake.before * days_kept
   for place, added in intake.months {
@@ -70,13 +69,6 @@ pub fn most_held(intake: Intake, days_kept: Days) -> Monthly {
   }
 
   most
-}
-
-proof fn begins_full(intake: Intake, days: Int) {
-  require days >= 0
-  claim held_at(0, intake, days) == intake.before * days
-
-  if days > 0 { begins_full(intake, days - 1) }
 }
 
 proof fn one_day_passes(midnight: Int, intake: Intake, days: Int) {

@@ -47,8 +47,6 @@ pub fn starts_of(sheet: Sheet) -> List<Start> {
 
   var starts = List<Start>()
   for at, flow in sheet.flows {
-    invariant every done in 0..at { is_start_of(starts, done, sheet) }
-
     var start = chosen_start(flow, sheet.first_month)
     if flow.source() is some(id) {
       source = sheet.flows[..at].find_where(earlier => earlier.id == id)
