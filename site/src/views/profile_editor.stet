@@ -115,6 +115,9 @@ view TypedRates(profile: Profile, on.edit: Profile) {
       value={@unread else @saved}
       on.change={enter(value)}
     ></textarea>
-    if @unread is not none { <small class="danger">{rates_advice}</small> }
+    // It's always there, since appearing would move a button out from under the pointer.
+    <small class={if @unread is none { "muted" } else { "danger" }}>
+      {rates_advice}
+    </small>
   </details>
 }

@@ -99,3 +99,15 @@ test "the mark is on the cluster's busiest hour, and not on the feed's" {
   tab = open_feed(open_tab("/"))
   expect tab.count(css(".sketch .busiest")) == 1 and tab.count(css(".busiest:nth-child(17)")) == 1
 }
+
+test "rates that are turned down don't move the button that's pressed to leave them" {
+  tab = open_feed(open_tab("/"))
+  before = tab.bounding_box(css("#editor details")).height
+  tab.type(rates_field, "0.5")
+  tab.focus("Copies")
+  expect tab.is_visible(css("details .danger"))
+  expect tab.bounding_box(css("#editor details")).height == before
+  tab.type(rates_field, "1 2 3")
+  tab.click("Add a reader")
+  expect tab.value("Name") == "New reader"
+}
