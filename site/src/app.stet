@@ -13,7 +13,7 @@ import ./views/side_panel { SidePanel }
 import ./views/team_bill { TeamBill }
 import ./views/top_bar { TopBar }
 import ./views/verdict { Verdict }
-import ./views/year_plan { TypedFiguresNotice, YearPlan }
+import ./views/year_plan { YearPlan }
 
 type Shortcut = undo | redo | close_editor
 
@@ -45,7 +45,6 @@ view Page() {
           "The sheet saved in this browser couldn't be read, so this is the example."
         </p>
       }
-      <TypedFiguresNotice/>
       <div class="answers"><Verdict/><ProposalCard/></div>
       <FlowMap/>
       <DayChart/>

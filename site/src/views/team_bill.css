@@ -1,5 +1,6 @@
 .idle { --team: repeating-linear-gradient(135deg, var(--input) 0 1.5px, var(--secondary) 1.5px 4px); }
 .change { color: var(--highlight); }
+#typed-figures { margin-block: 0.25rem 0.375rem; color: var(--foreground); font-weight: 500; }
 #busy-hours { margin-top: 0.375rem; }
 
 .share { display: grid; grid-template-columns: 3.75rem minmax(4rem, 1fr); align-items: center; gap: 0.625rem; width: 14vw; }

@@ -2,6 +2,7 @@
 import icons { Icon }
 import extra/data_table { Column, column }
 import ../rules/busy_hours { busy_percent }
+import ../rules/schedule
 import ../state
 import ../statement { Entry }
 import ../words
@@ -16,6 +17,13 @@ pub view TeamBill() {
     <header>
       <hgroup>
         <h2>"Monthly bill"</h2>
+        if schedule.varies(state.sheet) {
+          <p id="typed-figures">
+            "Growth, seasons and starts count only in "
+            <a href="#plan">"the year's plan"</a>
+            ". This bill, its CSV and the rest of the page price the typed figures with everything running."
+          </p>
+        }
         <p id="rates">{describe_rates()}</p>
         <p id="busy-hours">{describe_busy_hours()}</p>
       </hgroup>

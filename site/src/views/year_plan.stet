@@ -43,17 +43,6 @@ pub view YearPlan() {
   </section>
 }
 
-// This goes above the rest of the page, on paper too.
-pub view TypedFiguresNotice() {
-  if schedule.varies(state.sheet) {
-    <p id="typed-figures">
-      "Growth, seasons and starts count only in "
-      <a href="#plan">"the year's plan"</a>
-      ". The rest of the page, and the bill's CSV, price the typed figures with everything running."
-    </p>
-  }
-}
-
 view TooHigh() {
   excess = schedule.first_excess(state.sheet) else return
   feed = state.sheet.flows[excess.at]

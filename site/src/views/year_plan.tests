@@ -132,7 +132,7 @@ test "a peak that's too high is named in place of the figures, and the page stil
   expect plan_column(tab, "What sets the count")[..2] == ["Spares only", "Copies"]
 }
 
-const notice = "Growth, seasons and starts count only in the year's plan. The rest of the page, and the bill's CSV, price the typed figures with everything running."
+const notice = "Growth, seasons and starts count only in the year's plan. This bill, its CSV and the rest of the page price the typed figures with everything running."
 
 test "while a growth, a season or a start is set, the page says what the monthly bill prices" {
   tab = open_with(steady_feed(1))
@@ -150,4 +150,12 @@ test "while a growth, a season or a start is set, the page says what the monthly
   expect text_of(tab, "#typed-figures") == notice and total(tab) == "5 servers · $3,200.00"
   tab.click("Undo")
   expect tab.count(css("#typed-figures")) == 0
+}
+
+test "the notice doesn't move the card that's pressed to leave the first growth" {
+  tab = open_with(steady_feed(1))
+  pick(tab, "Van pings")
+  before = tab.bounding_box(css("#flow-1")).y
+  enter(tab, "Growth a month %", "1")
+  expect tab.is_visible(css("#typed-figures")) and tab.bounding_box(css("#flow-1")).y == before
 }
