@@ -7,7 +7,7 @@
 .track { display: flex; align-items: end; height: 9rem; padding-inline: 12%; border-bottom: 1px solid var(--input); }
 .track:has(b) { padding-top: 1.25rem; }
 .bar { position: relative; flex: 1; border-radius: 3px 3px 0 0; background: var(--case); }
-.bar.added { color: var(--primary); background: var(--primary); }
+.bar.added { background: var(--primary); }
 .bar b { position: absolute; bottom: 100%; left: 50%; translate: -50%; }
 
 @media (max-width: 40rem) {
