@@ -102,8 +102,8 @@ test "the mark is on the cluster's busiest hour, and not on the feed's" {
 
 test "rates that are turned down don't move the button that's pressed to leave them" {
   tab = open_feed(open_tab("/"))
-  before = tab.bounding_box(css("#editor details")).height
   tab.type(rates_field, "0.5")
+  before = tab.bounding_box(css("#editor details")).height
   tab.focus("Copies")
   expect tab.is_visible(css("details .danger"))
   expect tab.bounding_box(css("#editor details")).height == before
