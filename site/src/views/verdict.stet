@@ -90,7 +90,7 @@ view Gauge(label: Str, amount: Str, by_team: [Bytes], each_offers: Bytes, is_lim
 
   <div class="rack-label" class.is-limit={is_limit}>
     <b>{label}</b>
-    <small>"{amount} fills {words.servers_worth(by_team.sum(), each_offers)}"</small>
+    <small>"{amount} fills {words.servers_worth(by_team.sum(), each_offers)} servers"</small>
   </div>
   <div class="gauge" aria-hidden="true" style.width="{percent_of(sizing.working, sizing.total)}%">
     for team, used in by_team key team {

@@ -11,7 +11,7 @@ test "the first screen sizes the example" {
     "The busiest hour sets the count. Traffic at 16:00 needs 7 servers, and disk space needs 6.",
   ]
   expect tab.texts(css(".rack-label small"))
-    == ["7 working + 2 spare", "17.5 TB fills 5.85", "267 MB/s fills 6.36"]
+    == ["7 working + 2 spare", "17.5 TB fills 5.85 servers", "267 MB/s fills 6.36 servers"]
   expect tab.texts(css(".is-limit b")) == ["Busiest hour"]
   expect (tab.count(css(".unit")), tab.count(css(".unit.spare"))) == (9, 2)
 }
