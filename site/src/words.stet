@@ -91,6 +91,7 @@ pub fn refusal(reason: Refusal) -> Text {
     :name_taken => "There's already a team with that name."
     :too_many_teams => "A sheet holds up to {max_teams} teams."
     :team_in_use => "Give this team's streams and readers to another team first."
+    :team_shares => "This team shares the cost of a stream or reader. End that sharing first."
     :last_team => "A sheet needs at least one team."
   }
 }

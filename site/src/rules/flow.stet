@@ -13,6 +13,9 @@ pub const max_reads = 1000
 pub const min_growth = -50
 pub const max_growth = 100
 pub const max_season = 1000
+pub const max_part = 99
+
+const first_part = 50
 
 pub type Name = Text where 1 <= it.char_count() <= max_name_length
 pub type MessageSize = Int where 1 <= it <= max_message_bytes
@@ -24,6 +27,7 @@ pub type Reads = Int where 1 <= it <= max_reads
 pub type BatchHours = Int where 1 <= it <= 24
 pub type Growth = Hundredths where min_growth * 100 <= it.units <= max_growth * 100
 pub type SeasonPercent = Int where 0 <= it <= max_season
+pub type PartPercent = Int where 1 <= it <= max_part
 
 // A percentage for each calendar month, from January on.
 pub type Season = List<SeasonPercent> where it.size == 12, "must have each of the 12 months"
@@ -66,6 +70,9 @@ pub type Kind = feed(Feed) | filter(Filter) | reader(Reader)
 
 pub Kind is Json { tag = :member("type") }
 
+// A second team, and the percentage of a flow's charge that it pays.
+pub data Sharing { team: Size, percent: PartPercent }
+
 // `team` is the owner's position among the sheet's teams. Without a `start`, it's already running.
 pub data Flow {
   key id: Int,
@@ -74,9 +81,23 @@ pub data Flow {
   kind: Kind,
   is_proposed: Bool = false,
   start: Month? = none,
-}
+  sharing: Sharing? = none,
+} where sharing?.team != team
 
 pub Flow is Json
+
+// If the second team becomes the owner, it pays it all.
+pub fn Flow.billed_to(self, team: Size) -> Flow {
+  Flow { ..self, team, sharing: if @sharing?.team == team { none } else { @sharing } }
+}
+
+// With no team, it's shared with nobody.
+pub fn Flow.shared_with(self, team: Size?) -> Flow {
+  require team != @team
+
+  percent = @sharing?.percent else first_part
+  Flow { ..self, sharing: team.map(second => Sharing { team: second, percent }) }
+}
 
 pub fn Flow.is_stream(self) -> Bool { @kind is not :reader(_) }
 

@@ -3,7 +3,7 @@ import json { Json }
 import unicode
 import ./calendar { Month }
 import ./cluster { Cluster }
-import ./flow { Flow, Name }
+import ./flow { Flow, Name, Sharing }
 import ./profile { Rate }
 
 // Checking the links takes time that grows with the square of the number of flows, and a sheet may
@@ -24,6 +24,9 @@ pub type Sheet {
 } where flows.size <= max_flows, "has too many flows"
   claim @teams.size > 0
   claim every flow in @flows { flow.team < @teams.size }
+  claim every flow in @flows {
+    if flow.sharing is some(sharing) { sharing.team < @teams.size }
+  }
   // Since a source comes first, nothing can feed itself.
   claim every at, flow in @flows { can_follow(@flows[..at], flow) }
 
@@ -36,7 +39,12 @@ pub type Refusal =
   | name_taken
   | too_many_teams
   | team_in_use
+  | team_shares
   | last_team
+
+fn has_teams(flow: Flow, team_count: Size) -> Bool {
+  flow.team < team_count and (flow.sharing?.team else flow.team) < team_count
+}
 
 fn can_follow(earlier: [Flow], flow: Flow) -> Bool {
   earlier.all(other => other.id != flow.id) and has_source_among(earlier, flow)
@@ -146,16 +154,16 @@ pub fn Sheet.put(edit self, flow: Flow) {
 
   // An edit that keeps a flow's links is accepted, and leaves it where it was.
   claim every at, other in old @flows {
-    if has_same_links(other, flow) and flow.team < @teams.size {
+    if has_same_links(other, flow) and has_teams(flow, @teams.size) {
       succeeds and @flows == (old @flows).with_item_at(at, flow)
     }
   }
 
-  // A new flow is accepted exactly when it has room, a team and any source that it needs.
+  // A new flow is accepted exactly when it has room, its teams and any source that it needs.
   claim if not has_id(old @flows, flow.id) {
     succeeds
       == (old @flows.size < max_flows
-        and flow.team < @teams.size
+        and has_teams(flow, @teams.size)
         and has_source_among(old @flows, flow))
   }
 
@@ -170,7 +178,7 @@ pub fn Sheet.put(edit self, flow: Flow) {
 
   if flows.size > max_flows { fail Refusal.full }
   for at, placed in flows {
-    if placed.team >= @teams.size { fail Refusal.no_such_team }
+    if not has_teams(placed, @teams.size) { fail Refusal.no_such_team }
     if not can_follow(flows[..at], placed) { fail Refusal.no_such_source }
   }
 
@@ -224,19 +232,36 @@ pub fn Sheet.remove_team(edit self, team: Size) {
   // The later teams move up, and no flow changes hands.
   claim @flows.size == old @flows.size
   claim every at, flow in old @flows { @teams[@flows[at].team] == (old @teams)[flow.team] }
+  claim every at, flow in old @flows {
+    match (flow.sharing, @flows[at].sharing) {
+      (some(was), some(now)) =>
+        @teams[now.team] == (old @teams)[was.team] and now.percent == was.percent
+      (none, none) => true
+      else => false
+    }
+  }
 
   // That team goes, and nothing else changes.
   claim if fails { identical(self, old self) }
   claim if succeeds { @teams == (old @teams)[..team] + (old @teams)[team + 1..] }
-  claim every at, flow in old @flows { @flows[at] == Flow { ..flow, team: @flows[at].team } }
+  claim every at, flow in old @flows {
+    @flows[at] == Flow { ..flow, team: @flows[at].team, sharing: @flows[at].sharing }
+  }
+
   claim identical(self, Sheet { ..old self, teams: @teams, flows: @flows })
 
   if team >= @teams.size { fail Refusal.no_such_team }
   if @flows.any(flow => flow.team == team) { fail Refusal.team_in_use }
+  if @flows.any(flow => flow.sharing?.team == team) { fail Refusal.team_shares }
   if @teams.size == 1 { fail Refusal.last_team }
   _ = @teams.remove(team)
   @flows = @flows.map(flow => Flow {
     ..flow,
-    team: if flow.team > team { flow.team - 1 } else { flow.team },
+    team: moved_up(flow.team, team),
+    sharing: flow.sharing.map(sharing => Sharing { ..sharing, team: moved_up(sharing.team, team) }),
   })
+}
+
+fn moved_up(team: Size, removed: Size) -> Size {
+  if team > removed { team - 1 } else { team }
 }

@@ -1,7 +1,7 @@
 import ./example
 import ./flow { Feed, Filter, Reader, no_season }
 import ./profile { Profile, shape_of }
-import ./samples { old_save }
+import ./samples { old_save, unshared_save }
 
 fn feed(id: Int, team: Size = 0) -> Flow {
   profile = Profile { peak: 10, shape: shape_of(:steady) }
@@ -81,6 +81,56 @@ test "only a team that owns nothing can be removed, and never the last" {
   expect sheet.remove_team(1) fails Refusal.team_in_use
   sheet.remove_team(0)
   expect sheet.teams[sheet.flows[0].team] == "Fleet"
+}
+
+// Depots' feed is shared with Fleet.
+fn shared_feed() -> Sheet {
+  var sheet = Sheet("Test", "Depots")
+  for team in ["Legal", "Fleet", "Web"] { sheet.add_team(team) }
+  sheet.put(Flow { ..feed(1), sharing: Sharing { team: 2, percent: 25 } })
+  sheet
+}
+
+test "sharing starts at half, keeps its percentage as the teams change, and can end" {
+  expect feed(1).shared_with(2).sharing == Sharing { team: 2, percent: 50 }
+  shared = shared_feed().flows[0]
+  expect shared.shared_with(3) == Flow { ..shared, sharing: Sharing { team: 3, percent: 25 } }
+  expect shared.billed_to(3) == Flow { ..shared, team: 3 }
+  expect shared.shared_with(none) == feed(1) and shared.billed_to(2) == feed(1, team: 2)
+}
+
+test "a flow can't be shared with a team that isn't on the sheet" {
+  var sheet = shared_feed()
+  expect sheet.put(feed(each(1, 2)).shared_with(4)) fails Refusal.no_such_team
+}
+
+test "a team that shares a cost stays, and keeps its part when another team goes" {
+  var sheet = shared_feed()
+  expect sheet.remove_team(2) fails Refusal.team_shares
+  sheet.remove_team(3)
+  expect sheet.flows == shared_feed().flows
+  sheet.remove_team(1)
+  expect sheet.teams == ["Depots", "Fleet"]
+  expect sheet.flows[0].sharing == Sharing { team: 1, percent: 25 }
+}
+
+test "sharing reads back, unless its team or its percentage is impossible" {
+  text = json.encode(shared_feed())
+  expect json.try_decode<Sheet>(text) == shared_feed()
+  (was, now) = each(
+    (`"team":2`, `"team":0`),
+    (`"team":2`, `"team":4`),
+    (`"team":2`, `"team":-1`),
+    (`"percent":25`, `"percent":0`),
+    (`"percent":25`, `"percent":100`),
+    (`"percent":25`, `"percent":12.5`),
+  )
+  expect json.try_decode<Sheet>(text.replace(was, now)) is none
+}
+
+test "the example has nothing shared, and nor has an older save" {
+  expect json.decode<Sheet>(unshared_save) == example.parcel_network()
+  expect json.decode<Sheet>(each(old_save, unshared_save)).flows.all(flow => flow.sharing is none)
 }
 
 test "a saved sheet reads back, unless its links are broken" {
