@@ -6,6 +6,7 @@
 import ./busy_hours { Weights, averages_fit, busy_average, is_busy_average, weighted_sum }
 import ./capacity { Limit, Load, Sizing, are_in_range, max_flow_bytes, max_sheet_bytes }
 import ./cluster { Cluster, max_price }
+import ./flow { Sharing }
 import ./sheet { max_flows }
 import ./units { Bytes, Cents, Servers }
 
@@ -25,11 +26,35 @@ fn Charge.times(self, servers: Servers) -> Charge {
 }
 
 // `charged_traffic` is the bytes an hour that the traffic charge is for.
-pub data Line { team: Size, charged_traffic: Bytes, charge: Charge }
+pub data Line { team: Size, sharing: Sharing?, charged_traffic: Bytes, charge: Charge }
+
+// What the line's own team pays, and what its second team does. The first has the odd cents.
+pub fn Line.parts(self) -> (Charge, Charge) {
+  percent = @sharing?.percent else 0
+  theirs = Charge {
+    storage: @charge.storage * percent / 100,
+    traffic: @charge.traffic * percent / 100,
+  }
+
+  own = Charge {
+    storage: @charge.storage - theirs.storage,
+    traffic: @charge.traffic - theirs.traffic,
+  }
+
+  (own, theirs)
+}
+
+// How much a team pays of `cents`, which is a line's storage charge or its traffic charge.
+pub spec fn part_of(cents: Int, line: Line, team: Int) -> Int {
+  theirs = if line.sharing is some(sharing) { cents * sharing.percent / 100 } else { 0 }
+  as_owner = if line.team == team { cents - theirs } else { 0 }
+  as_second = if line.sharing?.team == team { theirs } else { 0 }
+  as_owner + as_second
+}
 
 spec fn is_owed_by(charge: Charge, team: Int, lines: [Line]) -> Bool {
-  charge.storage == lines.sum(line => if line.team == team { line.charge.storage } else { 0 })
-    and charge.traffic == lines.sum(line => if line.team == team { line.charge.traffic } else { 0 })
+  charge.storage == lines.sum(line => part_of(line.charge.storage, line, team))
+    and charge.traffic == lines.sum(line => part_of(line.charge.traffic, line, team))
 }
 
 // There's a line for each load, and a charge for each team.
@@ -143,20 +168,27 @@ fn price_of(used: Bytes, server_offers: Bytes, server_price: Cents) -> Cents {
   used * server_price / server_offers
 }
 
-fn price_load(load: Load, weights: Weights, cluster: Cluster, per_server: Charge) -> Line {
+fn price_load(
+  load: Load,
+  sharing: Sharing?,
+  weights: Weights,
+  cluster: Cluster,
+  per_server: Charge,
+) -> Line {
   proved require load.is_in_range() and per_server.storage + per_server.traffic <= max_price.units
   claim never panics
   claim max(result.charge.storage, result.charge.traffic) <= max_line_cents
-  claim is_fair_line(result, load, weights, cluster, per_server)
+  claim is_fair_line(result, load, weights, cluster, per_server) and result.sharing == sharing
 
   charged_traffic = busy_average(load.traffic, weights)
   storage = price_of(load.stored, cluster.usable_disk(), per_server.storage)
   traffic = price_of(charged_traffic, cluster.usable_traffic(), per_server.traffic)
-  Line { team: load.team, charged_traffic, charge: Charge { storage, traffic } }
+  Line { team: load.team, sharing, charged_traffic, charge: Charge { storage, traffic } }
 }
 
 fn total_by_team(lines: [Line], team_count: Size) -> List<Charge> {
   proved require every line in lines { line.team < team_count }
+  proved require every line in lines { (line.sharing?.team else 0) < team_count }
   proved require lines.size <= max_flows
   proved require every line in lines {
     max(line.charge.storage, line.charge.traffic) <= max_line_cents
@@ -172,20 +204,26 @@ fn total_by_team(lines: [Line], team_count: Size) -> List<Charge> {
   for at, line in lines {
     invariant every team in teams { max(team.storage, team.traffic) <= at * max_line_cents }
 
-    teams[line.team] = teams[line.team].plus(line.charge)
+    (own, theirs) = line.parts()
+    teams[line.team] = teams[line.team].plus(own)
+    if line.sharing is some(sharing) { teams[sharing.team] = teams[sharing.team].plus(theirs) }
   }
 
   teams
 }
 
+// `sharings` has each load's second team, if it has one.
 pub fn draw_up(
   loads: [Load],
+  sharings: [Sharing?],
   team_count: Size,
   weights: Weights,
   sizing: Sizing,
   cluster: Cluster,
 ) -> Bill {
   proved require every load in loads { load.team < team_count }
+  proved require sharings.size == loads.size
+  proved require every sharing in sharings { (sharing?.team else 0) < team_count }
   proved require sizing.total == sizing.working + cluster.spares
   proved require loads.sum(load => load.stored) <= sizing.working * cluster.usable_disk()
   proved require every hour in 0..24 {
@@ -203,6 +241,7 @@ pub fn draw_up(
   claim result.lines.size == loads.size and result.teams.size == team_count
   claim every at, load in loads {
     is_fair_line(result.lines[at], load, weights, cluster, result.per_server)
+      and result.lines[at].sharing == sharings[at]
   }
 
   per_server = split_price(cluster, sizing)
@@ -224,7 +263,7 @@ pub fn draw_up(
     // This shows that the sums don't overflow.
     invariant max(charged.storage, charged.traffic) <= at * max_line_cents
 
-    line = price_load(load, weights, cluster, per_server)
+    line = price_load(load, sharings[at], weights, cluster, per_server)
     charged = charged.plus(line.charge)
     lines.push(line)
   }

@@ -96,15 +96,17 @@ pub fn Estimate.for_loads(take loads: List<Load>, sheet: Sheet) -> Estimate {
     }
   }
 
-  // Each flow is charged to its own team, for what it uses.
+  // Each flow is charged to its own team and any that it's shared with, for what it uses.
   claim every at, flow in sheet.flows { result.bill.lines[at].team == flow.team }
+  claim every at, flow in sheet.flows { result.bill.lines[at].sharing == flow.sharing }
   claim every at, load in result.loads {
     is_fair_line(result.bill.lines[at], load, result.bill.weights, cluster, result.bill.per_server)
   }
 
   demand = add_up(loads)
   sizing = size(demand, sheet.cluster)
-  bill = draw_up(loads, sheet.teams.size, weigh_hours(demand), sizing, sheet.cluster)
+  sharings = sheet.flows.map(flow => flow.sharing)
+  bill = draw_up(loads, sharings, sheet.teams.size, weigh_hours(demand), sizing, sheet.cluster)
   Estimate { loads, demand, sizing, bill }
 }
 

@@ -17,6 +17,21 @@ test "the example comes to the figures that were worked out separately" {
   expect estimate.bill.idle().total() == 1917_38
 }
 
+test "sharing moves a charge, and leaves the disk and traffic with the team it's billed to" {
+  var sheet = example.parcel_network()
+  before = Estimate.of(sheet)
+  sheet.put(sheet.flows[7].shared_with(0))
+  after = Estimate.of(sheet)
+  expect after.bill.teams == [
+    Charge { storage: 842_25, traffic: 235_14 },
+    before.bill.teams[1],
+    before.bill.teams[2],
+    Charge { storage: 81_93, traffic: 701_21 },
+  ]
+  expect after.stored_by_team() == before.stored_by_team()
+  expect after.traffic_by_team(16) == before.traffic_by_team(16)
+}
+
 test "equal feeds that peak at different hours pay the same, and one message doesn't swap that" {
   bill = Estimate.of(night_and_day(504_000_000)).bill
   expect bill.teams == List.filled(2, Charge { storage: 161_28, traffic: 1600_00 })

@@ -1,7 +1,7 @@
 import json
 import ./example
 import ./cluster { Cluster }
-import ./flow { Feed, Flow, Keeping, Season }
+import ./flow { Feed, Flow, Keeping, Season, Sharing }
 import ./profile { Profile, max_rate, shape_of }
 import ./samples { late_feed_and_filter, old_save, steady_feed }
 
@@ -89,8 +89,10 @@ test "the largest year on the smallest servers doesn't overflow" {
   sheet.cluster = Cluster { monthly_price: 1_000_000, disk_gb: 1, disk_ceiling: 1, spares: 0 }
   profile = Profile { peak: max_rate, shape: shape_of(:steady) }
   feed = Feed { message_bytes: 10_000_000, profile, keeping: Keeping { days: 3650, copies: 9 } }
+  sheet.add_team("Fleet")
+  sharing: Sharing? = each(none, Sharing { team: 1, percent: 99 })
   for id in 0..500 {
-    sheet.put(Flow { id, name: "Feed", team: 0, kind: :feed(feed) })
+    sheet.put(Flow { id, name: "Feed", team: 0, kind: :feed(feed), sharing })
   }
 
   // Each feed fills 10 billion of these 10 MB disks an hour.

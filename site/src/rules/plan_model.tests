@@ -1,7 +1,7 @@
 // Compares the plan with a plain model, which lives through the year a day at a time.
 import ./calendar { Month }
 import ./estimate { Estimate }
-import ./flow { Feed, Flow, Growth, Kind, SeasonPercent }
+import ./flow { Feed, Flow, Growth, Kind, PartPercent, SeasonPercent, Sharing }
 import ./model { Few, Step, build, model_bytes, model_demand }
 import ./plan { Plan }
 import ./profile { Profile, max_rate }
@@ -10,8 +10,19 @@ import ./sheet { Sheet }
 
 type Kept = Int where 1 <= it <= 400
 
-// A flow's settings for the plan. A season repeats until it has twelve months.
-data Timing { start: Month?, growth: Growth, season: List<SeasonPercent>, days: Kept, team: Bool }
+type Team = Int where 0 <= it < 3
+
+// A flow's settings for the plan. A season repeats until it has twelve months. The flow is shared
+// if its two teams differ.
+data Timing {
+  start: Month?,
+  growth: Growth,
+  season: List<SeasonPercent>,
+  days: Kept,
+  team: Team,
+  second_team: Team,
+  percent: PartPercent,
+}
 
 data Year { first: Month, keeps_servers: Bool, charges_only_the_limit: Bool }
 
@@ -20,7 +31,7 @@ fn build_year(year: Year, feed_timing: Timing, timed: [(Step, Timing)]) -> Sheet
   timings = [feed_timing] + timed.map(pair => pair.1)
   first_feed: Step = :add_feed(3, :usual(:two_waves), 1, 2)
   var sheet = build([first_feed] + timed.map(pair => pair.0))
-  sheet.add_team("Fleet")
+  for team in ["Fleet", "Analytics"] { sheet.add_team(team) }
   sheet.first_month = year.first
   sheet.keeps_servers = year.keeps_servers
   sheet.cluster.charges_only_the_limit = year.charges_only_the_limit
@@ -36,7 +47,13 @@ fn build_year(year: Year, feed_timing: Timing, timed: [(Step, Timing)]) -> Sheet
       }
     }
 
-    sheet.put(Flow { ..flow, kind, start: timing.start, team: if timing.team { 1 } else { 0 } })
+    sharing: Sharing? = if timing.second_team == timing.team {
+      none
+    } else {
+      Sharing { team: timing.second_team, percent: timing.percent }
+    }
+
+    sheet.put(Flow { ..flow, kind, start: timing.start, team: timing.team, sharing })
   }
 
   sheet
@@ -102,6 +119,13 @@ fn model_storage(flow: Flow, sheets: [Sheet]) -> List<Int> {
   most
 }
 
+// The first team pays the remaining percentage, which is rounded up.
+fn model_pay(edit owed: [Int], flow: Flow, cents: Int) {
+  own = (cents * (100 - (flow.sharing?.percent else 0))).ceil_div(100)
+  owed[flow.team] += own
+  if flow.sharing is some(sharing) { owed[sharing.team] += cents - own }
+}
+
 test "the plan matches the plain model" (year: Year, feed: Timing, timed: List<(Step, Timing)>) {
   sheet = build_year(year, feed, timed)
   expect (Plan.of(sheet) is none) == (model_sheets(sheet) is none)
@@ -109,7 +133,7 @@ test "the plan matches the plain model" (year: Year, feed: Timing, timed: List<(
   sheets = model_sheets(sheet) else return
   storage = sheet.flows.map(flow => model_storage(flow, sheets))
 
-  var servers = 0, bills = 0, charges = [0, 0]
+  var servers = 0, bills = 0, charges = [0, 0, 0]
   for place, month in plan.months {
     running = sheets[place + 1]
     (_, traffic) = model_demand(running)
@@ -130,19 +154,20 @@ test "the plan matches the plain model" (year: Year, feed: Timing, timed: List<(
       else => 320_00
     }
 
-    var owed = [0, 0]
+    var owed = [0, 0, 0]
     for at, flow in sheet.flows {
-      owed[flow.team] += Int(i128(storage[at][place]) * disk_price / 800_000_000)
+      model_pay(edit owed, flow, Int(i128(storage[at][place]) * disk_price / 800_000_000))
     }
 
-    for line in alone.bill.lines {
-      owed[line.team] += Int(line.charged_traffic * (640_00 - disk_price) / 36_000_000)
+    for at, line in alone.bill.lines {
+      cents = Int(line.charged_traffic * (640_00 - disk_price) / 36_000_000)
+      model_pay(edit owed, running.flows[at], cents)
     }
 
     expect month.costs.teams.map(cents => Int(cents)) == owed[..]
     expect month.costs.idle == servers * 640_00 - owed.sum()
     bills += servers * 640_00
-    charges = [charges[0] + owed[0], charges[1] + owed[1]]
+    for team, cents in owed { charges[team] += cents }
   }
 
   expect plan.year.teams.map(cents => Int(cents)) == charges[..]
@@ -164,6 +189,29 @@ test "keeping servers changes no team's charge, and a proposal lowers no month's
   for place, month in plan.months {
     expect without.months[place].costs.bill <= month.costs.bill
     expect switched.months[place].costs.teams == month.costs.teams
+  }
+}
+
+test "ending a flow's sharing only moves money between its two teams" (
+  year: Year,
+  feed: Timing,
+  timed: List<(Step, Timing)>,
+  pick: Few,
+) {
+  var sheet = build_year(year, feed, timed)
+  flow = sheet.flows[pick % sheet.flows.size]
+  shared = Plan.of(sheet) else return
+  sheet.put(flow.shared_with(none))
+  unshared = Plan.of(sheet) else panic("sharing changes no peak")
+  for place, month in shared.months {
+    other = unshared.months[place]
+    expect (month.servers, month.costs.bill, month.costs.idle)
+      == (other.servers, other.costs.bill, other.costs.idle)
+    for team, cents in month.costs.teams {
+      if team != flow.team and team != flow.sharing?.team {
+        expect cents == other.costs.teams[team]
+      }
+    }
   }
 }
 
