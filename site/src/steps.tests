@@ -22,6 +22,11 @@ pub const example_total = "9 servers · $5,760.00"
 
 pub fn pick(tab: BrowserTab, name: Str) { tab.click(css(".flow-card b", text: name)) }
 
+pub fn share(tab: BrowserTab, name: Str, team: Str) {
+  pick(tab, name)
+  tab.type("Shared with", team)
+}
+
 pub fn usage(tab: BrowserTab) -> Text { text_of(tab, ".usage > *") }
 
 pub fn choose(tab: BrowserTab, command: Str) {

@@ -57,3 +57,11 @@ pub fn late_feed_and_filter(filter_start: Month?) -> Sheet {
   sheet.put(Flow { id: 2, name: "Half", team: 1, kind: :filter(filter), start: filter_start })
   sheet
 }
+
+// The example's teams, and one steady feed of Fleet's that costs $999.68 a month from April.
+pub fn vans_from_april() -> Sheet {
+  var sheet = Sheet("Vans", "Depots")
+  for team in ["Fleet", "Customer care", "Analytics"] { sheet.add_team(team) }
+  sheet.put(steady_feed(25, start: :april, peak: 5_040_000).flows[0].billed_to(1))
+  sheet
+}

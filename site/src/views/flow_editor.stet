@@ -5,6 +5,7 @@ import ../selection { update }
 import ../state
 import ../words
 import ./advice { BestStartButton, GrowthSteps }
+import ./billing_fields { BillingFields }
 import ./inputs { NameInput, Switch }
 import ./kind_fields { KindFields }
 import ./parts { KindIcon, color_of }
@@ -30,16 +31,11 @@ pub view FlowEditor(flow: Flow, at: Size) {
         on.flip={update(Flow { ..flow, is_proposed: value })}
       />
     }
-    <label>
+    <label class="full">
       "Name"
       <NameInput id="flow-name" text={flow.name} on.rename={update(Flow { ..flow, name: value })}/>
     </label>
-    <label>
-      "Billed to"
-      <select value={flow.team} on.change={update(Flow { ..flow, team: value })}>
-        for team, name in state.sheet.teams key team { <option value={team}>{name}</option> }
-      </select>
-    </label>
+    <BillingFields flow={flow} at={at}/>
     <KindFields flow={flow}/>
     if flow.is_stream() {
       <h3>"What depends on it"</h3>

@@ -49,7 +49,7 @@ test "a filter moves to another source, and is never offered itself or its depen
   pick(tab, "Late parcels")
   tab.click("Add a filter")
   pick(tab, "Late parcels")
-  expect tab.texts(css("#editor select:not(#flow-start) option"))[4..]
+  expect tab.texts(css("#editor select:not(#flow-start, #shared-with) option"))[4..]
     == ["Parcel scans", "Truck pings", "Depot arrivals", "Partner truck pings"]
   tab.type("Reads from", "Truck pings")
   expect usage(tab).starts_with("Stores 1.32 TB, from 14.6 GB a day")

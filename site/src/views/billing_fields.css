@@ -1,0 +1,3 @@
+#parts { display: grid; grid-template-columns: 1fr auto; gap: 0.125rem 0.75rem; font-size: 0.8125rem; }
+dt { color: inherit; font-weight: 400; }
+dd { margin: 0; text-align: right; }
