@@ -75,7 +75,15 @@ view Cell(row: Item, field: Str) {
         <span class="badge">"Proposed"</span>
       }
     }
-    "team" => <TeamName team={load.team} name={row.team}/>
+    "team" => if line.sharing is some(sharing) {
+      <span class="shared">
+        <TeamName team={line.team} name="{row.team} {100 - sharing.percent}%"/>
+        " "
+        <TeamName team={sharing.team} name="{state.sheet.teams[sharing.team]} {sharing.percent}%"/>
+      </span>
+    } else {
+      <TeamName team={load.team} name={row.team}/>
+    }
     "stored" => "{words.bytes(load.stored)}"
     "traffic" => "{words.speed(line.charged_traffic)}"
     else => "{words.dollars(line.charge.total())}"

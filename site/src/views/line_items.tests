@@ -2,7 +2,7 @@ import test_tabs { css, open_tab }
 import ../rules/example
 import ../rules/flow { Flow }
 import ../rules/samples { night_and_day }
-import ../steps { open_with, text_of }
+import ../steps { enter, open_with, share, text_of }
 
 with test_tabs
 
@@ -51,4 +51,16 @@ test "sorting by storage counts the days kept" {
   tab.click("Stored")
   names = tab.texts(css(`#line-items td[data-label="Stream or reader"]`))
   expect names[8..] == ["Truck pings", "Partner truck pings Proposed", "Parcel scans"]
+}
+
+test "a shared line item is one row with the whole charge and both teams, on screen and on paper" {
+  (percent, teams) = each(("50", "Analytics 50% Depots 50%"), ("30", "Analytics 70% Depots 30%"))
+  tab = open_tab("/")
+  share(tab, "Depot arrivals", "Depots")
+  enter(tab, "Their part %", percent)
+  tab.set_printing(each(false, true))
+  expect tab.count(css("#line-items td[data-label]")) == 11 * 5
+  expect text_of(tab, "#line-items tr:has(.shared) td[data-label]")
+    == "Depot arrivals | {teams} | 1.54 TB | 9.1 MB/s | $233.18"
+  expect tab.is_visible(css("#line-items .shared .team-0"))
 }
