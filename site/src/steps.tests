@@ -1,6 +1,7 @@
 // Steps and readings that many page tests share.
 import json
 import test_tabs { BrowserTab, css, open_tab }
+import ./rules/samples { vans_from_april }
 import ./rules/sheet { Sheet }
 
 pub fn open_with(sheet: Sheet) -> BrowserTab {
@@ -40,3 +41,27 @@ pub fn plan_column(tab: BrowserTab, heading: Str) -> List<Text> {
 }
 
 pub fn plan_servers(tab: BrowserTab) -> Text { plan_column(tab, "Servers")[..12].join(" ") }
+
+pub fn teams_in(tab: BrowserTab, period: Str) -> Text {
+  text_of(tab, ".plan-teams td[data-label={period}]")
+}
+
+pub fn open_file(tab: BrowserTab, text: Str) {
+  tab.add_file("sheet.json", "application/json", text.bytes)
+  choose(tab, "Open a file")
+  tab.type(css("input[type=file]"), "sheet.json")
+}
+
+pub fn download_csv(tab: BrowserTab, what: Str = "bill") -> Text {
+  choose(tab, "Download the {what} as CSV")
+  text = tab.downloads().last()?.text() else panic("a file was downloaded")
+  text.strip_prefix("\u{feff}") else panic("Excel needs this mark")
+}
+
+// Fleet's one feed is shared with Analytics at 25%, and is open in the editor.
+pub fn open_vans() -> BrowserTab {
+  tab = open_with(vans_from_april())
+  share(tab, "Van pings", "Analytics")
+  enter(tab, "Their part %", "25")
+  tab
+}

@@ -1,6 +1,5 @@
 import test_tabs { BrowserTab, css, open_tab }
-import ../rules/samples { vans_from_april }
-import ../steps { enter, example_total, open_with, pick, share, text_of, total }
+import ../steps { enter, example_total, open_vans, pick, share, text_of, total }
 
 with test_tabs
 
@@ -14,13 +13,6 @@ fn choices(tab: BrowserTab) -> Text { text_of(tab, "#shared-with option") }
 fn open_halves() -> BrowserTab {
   tab = open_tab("/")
   share(tab, "Depot arrivals", "Depots")
-  tab
-}
-
-fn open_vans() -> BrowserTab {
-  tab = open_with(vans_from_april())
-  share(tab, "Van pings", "Analytics")
-  enter(tab, "Their part %", "25")
   tab
 }
 

@@ -3,7 +3,9 @@ import csv
 import test_tabs { BrowserTab, css, open_tab, wait }
 import ../rules/flow { Flow }
 import ../rules/samples { steady_feed }
-import ../steps { choose, enter, example_total, open_with, plan_column, text_of, total }
+import ../steps {
+  choose, download_csv, enter, example_total, open_with, plan_column, text_of, total,
+}
 
 with test_tabs
 
@@ -108,12 +110,6 @@ test "a file or a link opens with 500 teams and 500 flows, and with no more of e
 
   wait(1s)
   expect tab.value("Sheet title") == title
-}
-
-fn download_csv(tab: BrowserTab, what: Str = "bill") -> Text {
-  choose(tab, "Download the {what} as CSV")
-  text = tab.downloads().last()?.text() else panic("a file was downloaded")
-  text.strip_prefix("\u{feff}") else panic("Excel needs this mark")
 }
 
 test "the CSV has the bill's figures, and what the proposal adds until it's approved" {

@@ -2,13 +2,11 @@ import codec
 import test_tabs { BrowserTab, css, open_tab, wait }
 import ../rules/flow { Season }
 import ../rules/samples { late_feed_and_filter, old_save, steady_feed }
-import ../steps { choose, enter, open_with, pick, plan_column, plan_servers, text_of, total }
+import ../steps {
+  choose, enter, open_file, open_with, pick, plan_column, plan_servers, teams_in, text_of, total,
+}
 
 with test_tabs
-
-fn teams_in(tab: BrowserTab, period: Str) -> Text {
-  text_of(tab, ".plan-teams td[data-label={period}]")
-}
 
 // The idle capacity and the bill.
 fn totals(tab: BrowserTab, row: Size = 12) -> Text {
@@ -55,12 +53,6 @@ test "the plan starts in October, then keeps its servers, and Undo takes each ba
   expect totals(tab) == "$25,144.69 of $71,680.00" and not tab.is_checked("Keep servers once added")
   tab.click("Undo")
   expect totals(tab) == "$20,923.09 of $71,040.00" and tab.value("First month") == "january"
-}
-
-fn open_file(tab: BrowserTab, text: Str) {
-  tab.add_file("sheet.json", "application/json", text.bytes)
-  choose(tab, "Open a file")
-  tab.type(css("input[type=file]"), "sheet.json")
 }
 
 test "the plan's settings survive a reload, a file and a link" {
