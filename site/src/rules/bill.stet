@@ -28,8 +28,19 @@ fn Charge.times(self, servers: Servers) -> Charge {
 // `charged_traffic` is the bytes an hour that the traffic charge is for.
 pub data Line { team: Size, sharing: Sharing?, charged_traffic: Bytes, charge: Charge }
 
+// No cent is lost or paid twice, and neither team is a whole cent away from its percentage.
+spec fn is_split(whole: Int, own: Int, theirs: Int, percent: Int) -> Bool {
+  own + theirs == whole
+    and theirs * 100 <= whole * percent < (theirs + 1) * 100
+    and (own - 1) * 100 < whole * (100 - percent) <= own * 100
+}
+
 // What the line's own team pays, and what its second team does. The first has the odd cents.
 pub fn Line.parts(self) -> (Charge, Charge) {
+  spec their_percent = if @sharing is some(sharing) { sharing.percent } else { 0 }
+  claim is_split(@charge.storage, result.0.storage, result.1.storage, their_percent)
+  claim is_split(@charge.traffic, result.0.traffic, result.1.traffic, their_percent)
+
   percent = @sharing?.percent else 0
   theirs = Charge {
     storage: @charge.storage * percent / 100,
@@ -75,6 +86,9 @@ pub type Bill {
       + @unused.traffic
     == @total
   claim every team, charge in @teams { is_owed_by(charge, team, @lines) }
+  // However the lines are shared, the teams pay all of them and no more.
+  claim @teams.sum(team => team.storage) == @lines.sum(line => line.charge.storage)
+  claim @teams.sum(team => team.traffic) == @lines.sum(line => line.charge.traffic)
 
 pub fn Bill.charged(self) -> Charge {
   claim result.storage == @teams.sum(team => team.storage)

@@ -88,12 +88,23 @@ pub Flow is Json
 
 // If the second team becomes the owner, it pays it all.
 pub fn Flow.billed_to(self, team: Size) -> Flow {
+  claim result == Flow { ..self, team, sharing: result.sharing }
+  claim if @sharing is some(sharing) and sharing.team == team {
+    result.sharing is none
+  } else {
+    result.sharing == @sharing
+  }
+
   Flow { ..self, team, sharing: if @sharing?.team == team { none } else { @sharing } }
 }
 
 // With no team, it's shared with nobody.
 pub fn Flow.shared_with(self, team: Size?) -> Flow {
   require team != @team
+  claim result == Flow { ..self, sharing: result.sharing } and result.sharing?.team == team
+  claim if result.sharing is some(now) {
+    now.percent == if @sharing is some(was) { was.percent } else { 50 }
+  }
 
   percent = @sharing?.percent else first_part
   Flow { ..self, sharing: team.map(second => Sharing { team: second, percent }) }

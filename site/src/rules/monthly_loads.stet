@@ -8,7 +8,7 @@ import ./schedule { Start, already_running, is_within_limit, peak_in, starts_of 
 import ./sheet { Sheet }
 
 // Before the plan, the feeds have their typed peaks.
-fn sheet_in(now: Start, sheet: Sheet) -> Sheet {
+pub fn sheet_in(now: Start, sheet: Sheet) -> Sheet {
   proved require is_within_limit(sheet, 12)
   claim never panics
   claim result.flows.size == sheet.flows.size

@@ -88,10 +88,11 @@ pub fn plan_year(sheet: Sheet) -> Plan {
   claim result.months.size == 12
 
   // Each month is sized and billed from its own loads, so all that estimate.stet claims holds for
-  // it.
+  // it. The proofs about sharing need to know that the call returned.
   claim every place, month in result.months {
     month.month == sheet.first_month.after(place)
       and month.needs.loads == loads_by_month(sheet)[place]
+      and Estimate.for_loads(loads_by_month(sheet)[place], sheet) returns _
       and month.needs == Estimate.for_loads(loads_by_month(sheet)[place], sheet)
   }
 
@@ -117,6 +118,18 @@ pub fn plan_year(sheet: Sheet) -> Plan {
       and every team, charge in month.needs.bill.teams {
         month.costs.teams[team] == charge.storage + charge.traffic
       }
+  }
+
+  // Idle capacity is the month's own, plus any servers that were kept.
+  claim every month in result.months {
+    own = month.needs.bill
+    month.costs.idle
+      == own.spares.storage
+        + own.spares.traffic
+        + own.unused.storage
+        + own.unused.traffic
+        + month.costs.bill
+        - own.total
   }
 
   claim is_sum_of(result.year, result.months) and result.year.teams.size == sheet.teams.size

@@ -43,6 +43,9 @@ pub type Refusal =
   | last_team
 
 fn has_teams(flow: Flow, team_count: Size) -> Bool {
+  claim result
+    == (flow.team < team_count and if flow.sharing is some(sharing) { sharing.team < team_count })
+
   flow.team < team_count and (flow.sharing?.team else flow.team) < team_count
 }
 

@@ -1,0 +1,236 @@
+// Proves that sharing only moves money between a flow's two teams. Only the prover reads this.
+import ./bill { Bill, Line, is_fair_line, part_of }
+import ./calendar { Place }
+import ./capacity { Load }
+import ./cluster { Cluster }
+import ./estimate { Estimate, are_loads_for }
+import ./flow { Flow }
+import ./loads { follow }
+import ./monthly_loads { Course, is_storage_of, loads_by_month, sheet_in, steady_loads }
+import ./plan { Plan, plan_year }
+import ./retention { Intake }
+import ./schedule { Start, already_running, is_within_limit, peak_in, starts_of }
+import ./sheet { Sheet }
+import ./usage { is_load_of, messages_in }
+
+spec fn is_reshared(a: Flow, b: Flow) -> Bool {
+  a.id == b.id and a.team == b.team and a.kind == b.kind and a.start == b.start
+}
+
+spec fn are_reshared(a: [Flow], b: [Flow]) -> Bool {
+  a.size == b.size and every at, flow in a { is_reshared(flow, b[at]) }
+}
+
+// The two sheets may share any of their flows differently, and are otherwise priced alike.
+spec fn differ_in_sharing(a: Sheet, b: Sheet) -> Bool {
+  a.cluster == b.cluster
+    and a.teams.size == b.teams.size
+    and a.first_month == b.first_month
+    and a.keeps_servers == b.keeps_servers
+    and are_reshared(a.flows, b.flows)
+}
+
+spec fn pays_for(team: Int, flow: Flow) -> Bool { flow.team == team or flow.sharing?.team == team }
+
+// The team has no part, on either sheet, in any flow whose sharing differs.
+spec fn is_bystander(team: Int, a: [Flow], b: [Flow]) -> Bool {
+  a.size == b.size and every at, flow in a {
+    flow.sharing == b[at].sharing or not (pays_for(team, flow) or pays_for(team, b[at]))
+  }
+}
+
+// The servers, the whole bill, idle capacity and each line item's whole charge are the same.
+spec fn cost_the_same(a: Estimate, b: Estimate) -> Bool {
+  a.sizing == b.sizing
+    and a.bill.total == b.bill.total
+    and a.bill.spares == b.bill.spares
+    and a.bill.unused == b.bill.unused
+    and a.bill.lines.size == b.bill.lines.size
+    and every at, line in a.bill.lines { b.bill.lines[at].charge == line.charge }
+}
+
+pub proof fn sharing_changes_only_who_pays(a: Sheet, b: Sheet, team: Size) {
+  require differ_in_sharing(a, b) and team < a.teams.size
+  claim cost_the_same(Estimate.of(a), Estimate.of(b))
+  claim if is_bystander(team, a.flows, b.flows) {
+    Estimate.of(a).bill.teams[team] == Estimate.of(b).bill.teams[team]
+  }
+
+  loads_stay(a, b)
+  bill_stays(Estimate.of(a), Estimate.of(b), follow(a), a, b, team)
+}
+
+pub proof fn sharing_changes_only_who_pays_in_a_month(
+  a: Sheet,
+  b: Sheet,
+  before: Plan,
+  after: Plan,
+  place: Place,
+  team: Size,
+) {
+  require differ_in_sharing(a, b) and team < a.teams.size
+  require is_within_limit(a, 12) and is_within_limit(b, 12)
+  require before == plan_year(a) and after == plan_year(b)
+
+  claim before.months[place].servers == after.months[place].servers
+  claim before.months[place].costs.bill == after.months[place].costs.bill
+  claim before.months[place].costs.idle == after.months[place].costs.idle
+  claim if is_bystander(team, a.flows, b.flows) {
+    before.months[place].costs.teams[team] == after.months[place].costs.teams[team]
+  }
+
+  months_stay(a, b, place)
+  bill_stays(
+    before.months[place].needs,
+    after.months[place].needs,
+    loads_by_month(a)[place],
+    a,
+    b,
+    team,
+  )
+  if place > 0 {
+    sharing_changes_only_who_pays_in_a_month(a, b, before, after, place - 1, team)
+  }
+}
+
+pub proof fn sharing_leaves_the_plan_its_figures(a: Sheet, b: Sheet) {
+  require differ_in_sharing(a, b)
+  claim is_within_limit(a, 12) == is_within_limit(b, 12)
+}
+
+pub proof fn unshared_lines_are_paid_whole(bill: Bill, team: Size) {
+  require team < bill.teams.size and every line in bill.lines { line.sharing is none }
+  claim bill.teams[team].storage
+    == bill.lines.sum(line => if line.team == team { line.charge.storage } else { 0 })
+  claim bill.teams[team].traffic
+    == bill.lines.sum(line => if line.team == team { line.charge.traffic } else { 0 })
+}
+
+proof fn bill_stays(
+  before: Estimate,
+  after: Estimate,
+  loads: List<Load>,
+  a: Sheet,
+  b: Sheet,
+  team: Size,
+) {
+  require differ_in_sharing(a, b) and team < a.teams.size
+  require are_loads_for(loads, a) and are_loads_for(loads, b)
+  require before == Estimate.for_loads(loads, a) and after == Estimate.for_loads(loads, b)
+
+  claim cost_the_same(before, after)
+  claim if is_bystander(team, a.flows, b.flows) {
+    before.bill.teams[team] == after.bill.teams[team]
+  }
+
+  prove before.demand == after.demand and before.sizing == after.sizing
+  prove before.bill.per_server == after.bill.per_server
+  prove before.bill.weights == after.bill.weights
+  prove every at, load in loads { before.bill.lines[at].charge == after.bill.lines[at].charge } by {
+    charge_stays(before.bill, before.bill.lines[at], after.bill.lines[at], load, a.cluster)
+  }
+
+  sums_stay(before.bill.lines, after.bill.lines)
+  if is_bystander(team, a.flows, b.flows) { parts_stay(before.bill.lines, after.bill.lines, team) }
+}
+
+proof fn charge_stays(bill: Bill, a: Line, b: Line, load: Load, cluster: Cluster) {
+  require is_fair_line(a, load, bill.weights, cluster, bill.per_server)
+  require is_fair_line(b, load, bill.weights, cluster, bill.per_server)
+  claim a.charge == b.charge
+}
+
+proof fn sums_stay(a: [Line], b: [Line]) {
+  require a.size == b.size and every at, line in a { line.charge == b[at].charge }
+  claim a.sum(line => line.charge.storage) == b.sum(line => line.charge.storage)
+  claim a.sum(line => line.charge.traffic) == b.sum(line => line.charge.traffic)
+
+  if a.size > 0 { sums_stay(a[..a.size - 1], b[..a.size - 1]) }
+}
+
+proof fn parts_stay(a: [Line], b: [Line], team: Size) {
+  require a.size == b.size and every at, line in a {
+    part_of(line.charge.storage, line, team) == part_of(b[at].charge.storage, b[at], team)
+      and part_of(line.charge.traffic, line, team) == part_of(b[at].charge.traffic, b[at], team)
+  }
+
+  claim a.sum(line => part_of(line.charge.storage, line, team))
+    == b.sum(line => part_of(line.charge.storage, line, team))
+  claim a.sum(line => part_of(line.charge.traffic, line, team))
+    == b.sum(line => part_of(line.charge.traffic, line, team))
+
+  if a.size > 0 { parts_stay(a[..a.size - 1], b[..a.size - 1], team) }
+}
+
+proof fn loads_stay(a: Sheet, b: Sheet) {
+  require are_reshared(a.flows, b.flows)
+  claim follow(a) == follow(b)
+
+  prove every at, flow in a.flows { follow(a)[at] == follow(b)[at] } by {
+    messages_stay(a.flows[..at], b.flows[..at], flow.source())
+    unfold is_load_of(follow(a)[at], flow, messages_in(a.flows[..at], flow.source()))
+    unfold is_load_of(follow(b)[at], b.flows[at], messages_in(b.flows[..at], flow.source()))
+  }
+}
+
+proof fn messages_stay(a: [Flow], b: [Flow], id: Int?) {
+  require are_reshared(a, b)
+  claim messages_in(a, id) == messages_in(b, id)
+
+  if a.size > 0 {
+    last = a.size - 1
+    messages_stay(a[..last], b[..last], id)
+    messages_stay(a[..last], b[..last], a[last].source())
+  }
+}
+
+proof fn months_stay(a: Sheet, b: Sheet, place: Place) {
+  require differ_in_sharing(a, b) and is_within_limit(a, 12) and is_within_limit(b, 12)
+  claim loads_by_month(a)[place] == loads_by_month(b)[place]
+
+  course_stays(a, b)
+  (before, after) = (loads_by_month(a)[place], loads_by_month(b)[place])
+  prove every at, flow in a.flows { before[at].stored == after[at].stored } by {
+    storage_stays(
+      before[at].stored,
+      after[at].stored,
+      place,
+      flow,
+      b.flows[at],
+      Course.of(a).intake(at),
+    )
+  }
+}
+
+proof fn storage_stays(before: Int, after: Int, place: Place, a: Flow, b: Flow, intake: Intake) {
+  require a.kind == b.kind
+  require is_storage_of(before, place, a, intake) and is_storage_of(after, place, b, intake)
+  claim before == after
+}
+
+proof fn course_stays(a: Sheet, b: Sheet) {
+  require differ_in_sharing(a, b) and is_within_limit(a, 12) and is_within_limit(b, 12)
+  claim Course.of(a) == Course.of(b)
+
+  starts_stay(a, b, a.flows.size)
+  prove starts_of(a) == starts_of(b)
+  steady_loads_stay(already_running, a, b, starts_of(a))
+  prove every place in 0..12 { Course.of(a).months[place] == Course.of(b).months[place] } by {
+    steady_loads_stay(place, a, b, starts_of(a))
+  }
+}
+
+proof fn steady_loads_stay(now: Start, a: Sheet, b: Sheet, starts: [Start]) {
+  require differ_in_sharing(a, b) and is_within_limit(a, 12) and is_within_limit(b, 12)
+  require starts.size == a.flows.size
+  claim steady_loads(now, a, starts) == steady_loads(now, b, starts)
+
+  loads_stay(sheet_in(now, a), sheet_in(now, b))
+}
+
+proof fn starts_stay(a: Sheet, b: Sheet, count: Int) {
+  require differ_in_sharing(a, b) and count <= a.flows.size
+  claim every at in 0..count { starts_of(a)[at] == starts_of(b)[at] }
+
+  if count > 0 { starts_stay(a, b, count - 1) }
+}
