@@ -189,23 +189,6 @@ proof fn months_stay(a: Sheet, b: Sheet, place: Place) {
   claim loads_by_month(a)[place] == loads_by_month(b)[place]
 
   course_stays(a, b)
-  (before, after) = (loads_by_month(a)[place], loads_by_month(b)[place])
-  prove every at, flow in a.flows { before[at].stored == after[at].stored } by {
-    storage_stays(
-      before[at].stored,
-      after[at].stored,
-      place,
-      flow,
-      b.flows[at],
-      Course.of(a).intake(at),
-    )
-  }
-}
-
-proof fn storage_stays(before: Int, after: Int, place: Place, a: Flow, b: Flow, intake: Intake) {
-  require a.kind == b.kind
-  require is_storage_of(before, place, a, intake) and is_storage_of(after, place, b, intake)
-  claim before == after
 }
 
 proof fn course_stays(a: Sheet, b: Sheet) {
@@ -213,8 +196,9 @@ proof fn course_stays(a: Sheet, b: Sheet) {
   claim Course.of(a) == Course.of(b)
 
   starts_stay(a, b, a.flows.size)
-  prove starts_of(a) == starts_of(b)
   steady_loads_stay(already_running, a, b, starts_of(a))
+
+  // What holds before the plan holds in each of its months, for the same reason.
   prove every place in 0..12 { Course.of(a).months[place] == Course.of(b).months[place] } by {
     steady_loads_stay(place, a, b, starts_of(a))
   }
