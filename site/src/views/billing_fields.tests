@@ -115,3 +115,13 @@ test "a team that shares a cost can't be removed, and keeps its part when others
   pick(tab, "Van pings")
   expect parts(tab) == "Fleet pays 75% | $749.76 a month | Analytics pays 25% | $249.92 a month"
 }
+
+test "a shared stream fits a phone, even with the longest name for a team" {
+  tab = open_tab("/")
+  tab.resize(360, 740)
+  tab.click("Teams")
+  enter(tab, "Name of Depots", "W".repeat(60))
+  share(tab, "Parcel scans", "Fleet")
+  expect tab.is_visible(css("#parts")) and not tab.overflows_horizontally(css(".side-panel"))
+  expect not tab.overflows_horizontally(css("html"))
+}
