@@ -4,7 +4,7 @@ import ./flow { Filter, Flow, Keeping, MessageSize, Portion, Reader }
 import ./profile { Rate, Rates }
 import ./sheet { Sheet }
 import ./units { Bytes, Hour }
-import ./usage { Messages, are_loads_of, is_load_of, messages_in, output_of }
+import ./usage { Messages, are_loads_of, is_load_of, messages_in, output_of, read_by }
 
 // The messages that a stream gets in a day.
 data Volume { messages: Rates, message_bytes: MessageSize }
@@ -71,6 +71,13 @@ fn bytes_read(input: Volume, reader: Reader, hour: Hour) -> Bytes {
   (input.daily_bytes() * reader.reads + batch.hours - 1) / batch.hours
 }
 
+proof fn reading_agrees(flow: Flow, reader: Reader, input: Volume, hour: Hour) {
+  require flow.kind == :reader(reader)
+  claim bytes_read(input, reader, hour) == read_by(flow, input.exact(), hour)
+
+  prove input.messages.sum() == input.exact().counts.sum()
+}
+
 fn reader_load(team: Size, input: Volume, reader: Reader) -> Load {
   traffic = List.filled_by(24, hour => bytes_read(input, reader, hour))
   Load { team, stored: 0, traffic, copies: 0 }
@@ -93,7 +100,16 @@ fn pass_through(flow: Flow, input: Volume) -> (Load, Volume) {
       output = input.filtered(filter)
       (stream_load(flow.team, input, output, filter.keeping), output)
     }
-    :reader(reader) => (reader_load(flow.team, input, reader), silence)
+    :reader(reader) => {
+      load = reader_load(flow.team, input, reader)
+
+      // Without this step, the proof needs a long search.
+      prove every hour in 0..24 { load.traffic[hour] == read_by(flow, input.exact(), hour) } by {
+        reading_agrees(flow, reader, input, hour)
+      }
+
+      (load, silence)
+    }
   }
 }
 

@@ -55,7 +55,7 @@ spec fn kept_by(flow: Flow) -> (Int, Int) {
 }
 
 // A batch's hour is rounded up to a whole byte.
-spec fn read_by(flow: Flow, input: Messages, hour: Hour) -> Int {
+pub spec fn read_by(flow: Flow, input: Messages, hour: Hour) -> Int {
   :reader(reader) = flow.kind else return bytes_at(input, hour)
   batch = reader.batch else return bytes_at(input, hour) * reader.reads
   end = batch.start + batch.hours
