@@ -1,10 +1,13 @@
 // Undo and Redo by the keys, wherever the cursor is.
-import test_tabs { css, open_tab }
-import ./steps { enter, example_total, pick, total }
+import random
+import test_tabs { BrowserTab, css, open_tab }
+import ./rules/example
+import ./steps { choose, enter, example_total, open_with, pick, total }
 
 with test_tabs
 
 const peak = "Messages at its peak /h"
+const rates = "Hourly rates from midnight"
 const with_30_days = "18 servers · $11,520.00"
 
 test "with the cursor still in a field, the keys undo and redo its entry" {
@@ -45,4 +48,149 @@ test "Ctrl+Z takes back a new feed, and not the title that was typed before it" 
   expect tab.count(css(".flow-card")) == 12
   tab.press("ctrl+z")
   expect tab.count(css(".flow-card")) == 11 and tab.value("Sheet title") == "Budget"
+}
+
+fn saved(tab: BrowserTab) -> Text { tab.stored(:local, "sheet") else panic("a sheet was stored") }
+
+test "in every kind of field, Ctrl+Z takes back the typing alone, and after that it's Undo" {
+  set_time_limit(120s)
+  (place, label, valid) = each(
+    ("Servers", "Sheet title", "Budget"),
+    ("Servers", "Price of a server $/month", "700"),
+    ("Teams", "Name of Fleet", "Trucks"),
+    ("Teams", "New team", "Payroll"),
+    ("Truck pings", "Name", "Vans"),
+    ("Truck pings", "Copies", "5"),
+    ("Truck pings", rates, "1m ".repeat(24)),
+  )
+  tab = open_with(example.parcel_network())
+  first = saved(tab)
+  enter(tab, "Spare servers", "3")
+  second = saved(tab)
+  if place == "Truck pings" { pick(tab, place) } else { tab.click(place) }
+  if label == rates { tab.click("Type or paste each hour's rate") }
+  before = tab.value(label)
+
+  for typed in [valid, " "] {
+    tab.type(label, typed)
+    tab.press("ctrl+z")
+    expect (tab.value(label), saved(tab)) == (before, second) and tab.is_focused(label)
+    tab.press("ctrl+z")
+    expect (tab.value(label), saved(tab)) == (before, first)
+
+    // Redo waits for the typing, which would otherwise land on another sheet.
+    tab.type(label, typed)
+    tab.press("ctrl+shift+z")
+    expect (tab.value(label), saved(tab)) == (typed, first)
+    tab.press("ctrl+z")
+    tab.press("ctrl+shift+z")
+    expect (tab.value(label), saved(tab)) == (before, second)
+  }
+
+  tab.click(css("#peaks"))
+  expect (tab.value(label), saved(tab)) == (before, second)
+  if label == "New team" { expect tab.is_disabled("Add team") }
+}
+
+test "Ctrl+Z takes back rates that were turned down, and their warning" {
+  tab = open_tab("/")
+  pick(tab, "Truck pings")
+  enter(tab, "Days kept", "30")
+  tab.click("Type or paste each hour's rate")
+  before = tab.value(rates)
+  tab.type(rates, "1 2 3")
+  tab.focus("Copies")
+  expect tab.count(css("details .danger")) == 1
+  tab.press_in(rates, "ctrl+z")
+  expect (tab.value(rates), total(tab)) == (before, with_30_days)
+  expect tab.count(css("details .danger")) == 0
+}
+
+const labels: List<Text> = ["Sheet title", "Name", "Days kept", peak, "Growth a month %", rates]
+
+type Step =
+  | fill
+  | fill_and_enter
+  | fill_and_restore
+  | go_to
+  | undo_key
+  | redo_key
+  | undo_button
+  | redo_button
+
+// The saved sheet, and then what each field shows.
+fn seen(tab: BrowserTab) -> List<Text> { [saved(tab)] + labels.map(label => tab.value(label)) }
+
+test "undoing and redoing, by key or by button, only give the sheets that she has had, in order" {
+  set_time_limit(120s)
+  var rng = random.new(each(1..=4))
+  tab = open_with(example.parcel_network())
+  pick(tab, "Truck pings")
+  tab.click("Type or paste each hour's rate")
+
+  // `at` is the open sheet's place in `had`, and `typing` is the field whose entry is waiting.
+  var had = [seen(tab)].list(), at = 0, typing: Text? = none
+  for turn in 0..50 {
+    (step, label) = (Step.all[rng.below(Step.all.size)], labels[rng.below(labels.size)])
+
+    // Any step but the keys begins by leaving the field, so its entry makes a new sheet.
+    if typing is not none and step is not :undo_key | :redo_key {
+      tab.press("tab")
+      expect saved(tab) != had[at][0]
+      had.truncate(at + 1)
+      had.push(seen(tab))
+      (at, typing) = (at + 1, none)
+    }
+
+    // Each turn has a number of its own, so that every entry is a change.
+    entry = "{turn + 10} ".repeat(if label == rates { 24 } else { 1 })
+    match step {
+      :fill => {
+        tab.type(label, entry)
+        typing = label
+      }
+      :fill_and_enter => if label != rates {
+        enter(tab, label, entry)
+        had.truncate(at + 1)
+        had.push(seen(tab))
+        at += 1
+      }
+      :fill_and_restore => {
+        tab.press_in(label, "end")
+        tab.press("1")
+        tab.press("backspace")
+      }
+      :go_to => tab.focus(label)
+      :undo_key => {
+        tab.press("ctrl+z")
+        if typing is none { at = max(at - 1, 0) }
+        typing = none
+      }
+      :redo_key => {
+        tab.press("ctrl+shift+z")
+        if typing is none { at = min(at + 1, had.size - 1) }
+      }
+      :undo_button => if at > 0 {
+        tab.click("Undo")
+        at -= 1
+      }
+      :redo_button => if at < had.size - 1 {
+        tab.click("Redo")
+        at += 1
+      }
+    }
+
+    if typing is none { expect seen(tab) == had[at] } else { expect saved(tab) == had[at][0] }
+    expect (tab.is_enabled("Undo"), tab.is_enabled("Redo")) == (at > 0, at < had.size - 1)
+  }
+}
+
+test "the keys leave the sheet and its fields alone while a dialog is open" {
+  tab = open_with(example.parcel_network())
+  enter(tab, "Spare servers", "3")
+  before = saved(tab)
+  choose(tab, each("Open a file", "Start a blank sheet"))
+  tab.press("ctrl+z")
+  tab.click("Cancel")
+  expect (tab.value("Spare servers"), saved(tab)) == ("3", before)
 }
