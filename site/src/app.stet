@@ -4,6 +4,7 @@ import widgets/toasts
 import widgets/tooltips
 import ./selection
 import ./state
+import ./undo_keys
 import ./views/day_chart { DayChart }
 import ./views/flow_map { FlowMap }
 import ./views/line_items { LineItems }
@@ -18,8 +19,8 @@ import ./views/year_plan { YearPlan }
 type Shortcut = undo | redo | close_editor
 
 const commands = [
-  Command { id: Shortcut.undo, label: "Undo", keys: "mod+z" },
-  Command { id: Shortcut.redo, label: "Redo", keys: "mod+shift+z" },
+  Command { id: Shortcut.undo, label: "Undo", keys: undo_keys.undo },
+  Command { id: Shortcut.redo, label: "Redo", keys: undo_keys.redo },
   Command { id: Shortcut.close_editor, label: "Close the editor", keys: "escape" },
 ]
 
@@ -34,10 +35,14 @@ fn run(shortcut: Shortcut) {
 view Page() {
   var listener = shortcuts.Listener()
 
-  <div
-    class="page"
-    on.keydown={if @listener.press(event, commands) is some(shortcut) { run(shortcut) }}
-  >
+  // The shortcuts work in a field too. One that holds typing has kept the keys that it needs.
+  fn press(key: KeyEvent) {
+    if @listener.press(KeyEvent { ..key, in_text_field: false }, commands) is some(shortcut) {
+      run(shortcut)
+    }
+  }
+
+  <div class="page" on.keydown={press(event)}>
     <TopBar/>
     <main>
       if state.is_save_unreadable {

@@ -1,6 +1,6 @@
 // Undo and Redo by the keys, wherever the cursor is.
 import random
-import test_tabs { BrowserTab, css, open_tab }
+import test_tabs { BrowserTab, css, open_tab, role }
 import ./rules/example
 import ./steps { choose, enter, example_total, open_with, pick, total }
 
@@ -106,6 +106,32 @@ test "Ctrl+Z takes back rates that were turned down, and their warning" {
   expect tab.count(css("details .danger")) == 0
 }
 
+test "after the keys have changed a field, leaving it enters only what's typed afresh" {
+  set_time_limit(120s)
+  (label, way_out) = each(("Days kept", "enter"), ("Days kept", "tab"), (rates, "tab"))
+  tab = open_with(example.parcel_network())
+
+  // Only Chromium has its own idea of when a field has changed, and a size needs Chromium.
+  _ = tab.bounding_box(css("main"))
+  first = saved(tab)
+  pick(tab, "Truck pings")
+  tab.click("Type or paste each hour's rate")
+  tab.type(label, "30 ".repeat(if label == rates { 24 } else { 1 }))
+  tab.focus("Copies")
+  (entered, second) = (tab.value(label), saved(tab))
+  tab.type(label, "5")
+  tab.press("ctrl+z")
+  tab.press("ctrl+z")
+  if each(false, true) {
+    tab.type(label, entered)
+    tab.press(way_out)
+    expect saved(tab) == second
+  } else {
+    tab.press(way_out)
+    expect saved(tab) == first and tab.is_enabled("Redo")
+  }
+}
+
 const labels: List<Text> = ["Sheet title", "Name", "Days kept", peak, "Growth a month %", rates]
 
 type Step =
@@ -124,6 +150,7 @@ fn seen(tab: BrowserTab) -> List<Text> { [saved(tab)] + labels.map(label => tab.
 test "undoing and redoing, by key or by button, only give the sheets that she has had, in order" {
   set_time_limit(120s)
   var rng = random.new(each(1..=4))
+  (undo, redo) = (role(:button, "Undo"), role(:button, "Redo"))
   tab = open_with(example.parcel_network())
   pick(tab, "Truck pings")
   tab.click("Type or paste each hour's rate")
@@ -171,17 +198,17 @@ test "undoing and redoing, by key or by button, only give the sheets that she ha
         if typing is none { at = min(at + 1, had.size - 1) }
       }
       :undo_button => if at > 0 {
-        tab.click("Undo")
+        tab.click(undo)
         at -= 1
       }
       :redo_button => if at < had.size - 1 {
-        tab.click("Redo")
+        tab.click(redo)
         at += 1
       }
     }
 
     if typing is none { expect seen(tab) == had[at] } else { expect saved(tab) == had[at][0] }
-    expect (tab.is_enabled("Undo"), tab.is_enabled("Redo")) == (at > 0, at < had.size - 1)
+    expect (tab.is_enabled(undo), tab.is_enabled(redo)) == (at > 0, at < had.size - 1)
   }
 }
 

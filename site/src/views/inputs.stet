@@ -6,7 +6,27 @@ import widgets/toasts
 import ../rules/flow { Hundredths, Name, max_name_length }
 import ../typed_count
 import ../typed_decimal
+import ../undo_keys
 import ../words
+
+// It doesn't wait for `change`, which Chromium leaves out if the entry is one that Undo took away.
+view Entry(text: Str, on.enter: Text, ...input) {
+  // This is none unless the field holds typing that hasn't taken effect.
+  var typed: Text? = none
+
+  fn finish() {
+    if @typed.take() is some(entry) { on.enter(entry) }
+  }
+
+  <input
+    value={@typed else text}
+    on.input={@typed = if value == text { none } else { value }}
+    on.keydown={if @typed is not none and undo_keys.intercept(event) { @typed = none }}
+    on.keydown.enter={finish()}
+    on.blur={finish()}
+    ...
+  />
+}
 
 view Field(label: Str, unit: Str = "", children: view()) {
   <label>
@@ -42,7 +62,7 @@ pub view CountField(
   }
 
   <Field label={label} unit={unit}>
-    <input inputmode="numeric" value={words.count(count)} on.change={enter(value)}/>
+    <Entry inputmode="numeric" text={words.count(count)} on.enter={enter(value)}/>
   </Field>
 }
 
@@ -71,10 +91,10 @@ pub view DecimalField(
 
   // A phone's decimal keypad may have no minus sign.
   <Field label={label} unit={unit}>
-    <input
+    <Entry
       inputmode={if least < 0 { "text" } else { "decimal" }}
-      value="{amount}"
-      on.change={enter(value)}
+      text="{amount}"
+      on.enter={enter(value)}
     />
   </Field>
 }
@@ -88,7 +108,7 @@ pub view NameInput(text: Str, on.rename: Name, ...input) {
     on.rename(name)
   }
 
-  <input maxlength={max_name_length} value={text} on.change={rename(value)} .../>
+  <Entry maxlength={max_name_length} text={text} on.enter={rename(value)} .../>
 }
 
 pub view Switch(label: Str, is_on: Bool, on.flip: Bool) {

@@ -5,6 +5,7 @@ import ../rules/profile { Pattern, Profile, shape_of }
 import ../state
 import ../stroke { Point, Stroke, chart_top }
 import ../typed_count
+import ../undo_keys
 import ../words
 import ./parts { HourAxis, percent_of }
 
@@ -88,35 +89,45 @@ fn point_of(event: PointerEvent) -> Point {
 }
 
 view TypedRates(profile: Profile, on.edit: Profile) {
-  // Text that can't be read stays in the field, since it's a lot to type again.
-  var unread: Text? = none
+  // Typing that hasn't taken effect. If it can't be read it stays, since it's a lot to type again.
+  var typed: Text? = none
+  var is_turned_down = false
   live saved = profile.rates().map(rate => words.count(rate)).join("  ")
 
-  fn enter(typed: Str) {
-    rates = typed_count.parse_rates(typed)
-    @unread = if rates is none { typed } else { none }
-    match rates {
-      some(day) => on.edit(Profile.of(day))
+  fn forget() {
+    @typed = none
+    @is_turned_down = false
+  }
+
+  fn enter(text: Str) {
+    rates = typed_count.parse_rates(text) else {
+      @is_turned_down = true
+
       // The click that left the field may also close the editor, and hide what's written under it.
-      none => toasts.show("The hourly rates weren't changed. {rates_advice}", kind: :warning)
+      return toasts.show("The hourly rates weren't changed. {rates_advice}", kind: :warning)
     }
+
+    forget()
+    on.edit(Profile.of(rates))
   }
 
   task forget_unread {
     restart on @saved
 
-    @unread = none
+    if @is_turned_down { forget() }
   }
 
   <details>
     <summary>"Type or paste each hour's rate"</summary>
     <textarea
       aria-label="Hourly rates from midnight"
-      value={@unread else @saved}
-      on.change={enter(value)}
+      value={@typed else @saved}
+      on.input={if value == @saved { forget() } else { @typed = value }}
+      on.keydown={if @typed is not none and undo_keys.intercept(event) { forget() }}
+      on.blur={if @typed is some(text) { enter(text) }}
     ></textarea>
     // It's always there, since appearing would move a button out from under the pointer.
-    <small class={if @unread is none { "muted" } else { "danger" }}>
+    <small class={if @is_turned_down { "danger" } else { "muted" }}>
       {rates_advice}
     </small>
   </details>

@@ -3,6 +3,7 @@ import icons { Icon }
 import unicode
 import ../rules/flow { Name, max_name_length }
 import ../state { change }
+import ../undo_keys
 import ./inputs { NameInput }
 import ./parts { TeamName }
 
@@ -48,6 +49,7 @@ view NewTeamForm() {
       placeholder="New team"
       maxlength={max_name_length}
       value={edit @typed}
+      on.keydown={if @typed != "" and undo_keys.intercept(event) { @typed = "" }}
     />
     <button disabled={@typed.is_blank()}>"Add team"</button>
   </form>
