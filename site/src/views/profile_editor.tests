@@ -1,4 +1,4 @@
-import test_tabs { BrowserTab, css, open_blank_tab, open_tab }
+import test_tabs { BrowserTab, css, open_blank_tab, open_tab, role }
 import ../steps { enter, example_total, pick, text_of, total, usage }
 
 with test_tabs
@@ -12,13 +12,30 @@ fn open_feed(tab: BrowserTab) -> BrowserTab {
   tab
 }
 
+fn open_touch_screen(width: Int, height: Int, feed: Str) -> BrowserTab {
+  tab = open_blank_tab()
+  tab.add_touch_screen()
+  tab.resize(width, height)
+  tab.visit("/")
+  pick(tab, feed)
+  tab.click("Type or paste each hour's rate")
+  tab
+}
+
 fn rates(tab: BrowserTab) -> List<Text> {
   tab.value(rates_field).words().list().map(word => "{word}")
 }
 
+fn middle_of(tab: BrowserTab, hour: F64) -> F64 {
+  (hour + 0.5) / 24.0 * tab.bounding_box(css(".sketch")).width
+}
+
 fn point(tab: BrowserTab, hour: F64, percent: F64) {
-  box = tab.bounding_box(css(".sketch"))
-  tab.point_at(css(".sketch"), (hour + 0.5) / 24.0 * box.width, 100.0 - percent)
+  tab.point_at(css(".sketch"), middle_of(tab, hour), 100.0 - percent)
+}
+
+fn touch(tab: BrowserTab, hour: F64, percent: F64) {
+  tab.finger_down(css(".sketch"), middle_of(tab, hour), 100.0 - percent)
 }
 
 test "a pattern is picked, shifted, and kept through a peak of zero" {
@@ -93,6 +110,28 @@ test "a touch that the browser cancels changes nothing" {
   expect text_of(tab, ".sketch-hint").ends_with("at 00:00")
   tab.cancel_touch()
   expect tab.is_disabled("Undo") and text_of(tab, ".sketch-hint").starts_with("Drag to redraw")
+}
+
+test "a tap on the chart keeps the rates or the peak that were just typed" {
+  tab = open_touch_screen(1180, 820, "Truck pings")
+  example_rates = rates(tab)
+  tab.type(rates_field, "")
+  tab.paste(rates_field, "200m\n".repeat(24))
+  touch(tab, 0.0, 50.0)
+  tab.finger_up()
+  expect rates(tab) == ["150,000,000"] + List<Text>.filled(23, "200,000,000")
+  expect total(tab) == "15 servers · $9,600.00"
+  tab.click(role(:button, "Undo"))
+  expect rates(tab) == List<Text>.filled(24, "200,000,000")
+  tab.click(role(:button, "Undo"))
+  expect rates(tab) == example_rates and tab.is_disabled(role(:button, "Undo"))
+
+  tab.type("Messages at its peak /h", "144m")
+  touch(tab, 0.0, 95.0)
+  tab.finger_up()
+  expect (rates(tab)[0], rates(tab)[1], rates(tab)[9])
+    == ("190,000,000", "14,400,000", "144,000,000")
+  expect total(tab) == "10 servers · $6,400.00"
 }
 
 test "the mark is on the cluster's busiest hour, and not on the feed's" {
