@@ -134,6 +134,58 @@ test "a tap on the chart keeps the rates or the peak that were just typed" {
   expect total(tab) == "10 servers · $6,400.00"
 }
 
+test "whatever is typed takes effect first, and a drawing is its own step, of only its own hours" {
+  set_time_limit(120s)
+  (label, typed) = each(
+    (rates_field, "1m 2m 3m ".repeat(8)),
+    ("Messages at its peak /h", "900m"),
+    ("Days kept", "30"),
+  )
+  (has_finger, last) = each((false, 5), (true, 2), (true, 5))
+  tab = open_touch_screen(1180, 820, "Truck pings")
+  undo = role(:button, "Undo")
+  tab.type(label, typed)
+  tab.press("tab")
+  (typed_rates, typed_sheet) = (rates(tab), tab.stored(:local, "sheet"))
+  tab.click(undo)
+
+  tab.type(label, typed)
+  if has_finger {
+    touch(tab, 2.0, 95.0)
+    if last > 2 {
+      tab.finger_move(css(".sketch"), middle_of(tab, F64(last)), 5.0)
+    }
+
+    tab.finger_up()
+  } else {
+    point(tab, 2.0, 95.0)
+    tab.pointer_down()
+    point(tab, F64(last), 95.0)
+    tab.pointer_up()
+  }
+
+  for hour, rate in rates(tab) { expect (rate != typed_rates[hour]) == (2 <= hour <= last) }
+  tab.click(undo)
+  expect tab.stored(:local, "sheet") == typed_sheet
+  tab.click(undo)
+  expect tab.is_disabled(undo)
+}
+
+test "a change that comes in the middle of a drag stays, in the hours that it doesn't touch" {
+  (tab, other) = (open_feed(open_tab("/")), open_feed(open_tab("/")))
+  enter(tab, "Messages at its peak /h", "10m")
+  point(tab, 1.0, 50.0)
+  tab.pointer_down()
+  if each("undo", "another tab") == "undo" {
+    tab.press("ctrl+z")
+  } else {
+    enter(other, "Messages at its peak /h", "72m")
+  }
+
+  tab.pointer_up()
+  expect rates(tab)[..3] == ["7,200,000", "40,000,000", "7,200,000"]
+}
+
 test "the mark is on the cluster's busiest hour, and not on the feed's" {
   tab = open_feed(open_tab("/"))
   expect tab.count(css(".sketch .busiest")) == 1 and tab.count(css(".busiest:nth-child(17)")) == 1
