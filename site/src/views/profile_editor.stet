@@ -7,6 +7,7 @@ import ../stroke { Point, Stroke, chart_top }
 import ../typed_count
 import ../undo_keys
 import ../words
+import ./inputs { leave_field }
 import ./parts { HourAxis, percent_of }
 
 const rates_advice = "Give 24 whole numbers of up to 10 billion, one for each hour from midnight."
@@ -50,8 +51,29 @@ pub view ProfileEditor(profile: Profile, on.edit: Profile) {
 // A stroke stays here until it's let go, so one that's interrupted changes nothing.
 view Sketch(profile: Profile, on.edit: Profile) {
   var stroke: Stroke? = none
-  live rates = (@stroke?.profile else profile).rates()
-  live top = @stroke?.top else chart_top(profile.peak)
+  var is_let_go = false
+  live rates = (@stroke?.drawn_on(profile) else profile).rates()
+  live top = chart_top(profile.peak)
+
+  fn extend(point: Point) {
+    if edit @stroke is some(drawn) {
+      drawn.move_to(point)
+
+      // By now it's surely a drawing, which should be shown on the day that was typed.
+      if drawn.hours_touched() > 2 { leave_field() }
+    }
+  }
+
+  // A finger, unlike a mouse, leaves the cursor in its field. This is a task since a handler would
+  // keep the `profile` that it began with, from before the typing took effect.
+  task finish {
+    run while @is_let_go
+
+    leave_field()
+    await next_draw()
+    @is_let_go = false
+    if @stroke.take() is some(drawn) { on.edit(drawn.drawn_on(profile)) }
+  }
 
   <div>
     <small class="sketch-hint">
@@ -65,9 +87,9 @@ view Sketch(profile: Profile, on.edit: Profile) {
       class="sketch"
       role="img"
       aria-label="Messages in each hour"
-      on.pointerdown={if event.button == 0 { @stroke = Stroke(profile, point_of(event)) }}
-      on.pointermove={if edit @stroke is some(drawn) { drawn.move_to(point_of(event)) }}
-      on.pointerup={if @stroke.take() is some(drawn) { on.edit(drawn.profile) }}
+      on.pointerdown={if event.button == 0 { @stroke = Stroke(point_of(event)) }}
+      on.pointermove={extend(point_of(event))}
+      on.pointerup={@is_let_go = @stroke is not none}
       on.pointercancel={@stroke = none}
     >
       for hour, rate in @rates key hour {
