@@ -186,6 +186,24 @@ test "a change that comes in the middle of a drag stays, in the hours that it do
   expect rates(tab)[..3] == ["7,200,000", "40,000,000", "7,200,000"]
 }
 
+test "on a phone, a swipe up from the chart scrolls the editor, and a sideways drag draws" {
+  tab = open_touch_screen(390, 844, "Partner truck pings")
+  before = rates(tab)
+  touch(tab, 16.0, 50.0)
+  top = tab.bounding_box(css(".sketch")).y
+  tab.finger_move(css(".sketch"), middle_of(tab, 16.0), -50.0)
+  tab.finger_up()
+  expect (rates(tab)[16], total(tab)) == ("144,000,000", example_total) and tab.is_disabled("Undo")
+  expect tab.bounding_box(css(".sketch")).y < top - 50.0
+
+  touch(tab, 1.0, 50.0)
+  tab.finger_move(css(".sketch"), middle_of(tab, 3.0), 50.0)
+  tab.finger_up()
+  expect rates(tab) == before[..1] + List<Text>.filled(3, "100,000,000") + before[4..]
+  tab.click("Undo")
+  expect rates(tab) == before and tab.is_disabled(role(:button, "Undo"))
+}
+
 test "the mark is on the cluster's busiest hour, and not on the feed's" {
   tab = open_feed(open_tab("/"))
   expect tab.count(css(".sketch .busiest")) == 1 and tab.count(css(".busiest:nth-child(17)")) == 1
