@@ -204,6 +204,41 @@ test "on a phone, a swipe up from the chart scrolls the editor, and a sideways d
   expect rates(tab) == before and tab.is_disabled(role(:button, "Undo"))
 }
 
+test "a finger scrolls or draws by the way that it sets off, wherever it goes next" {
+  set_time_limit(120s)
+  (right, down) = each((0.0, 40.0), (20.0, -40.0), (-20.0, 40.0), (40.0, 20.0), (-40.0, -20.0))
+  tab = open_touch_screen(390, 844, "Partner truck pings")
+  tab.type("Days kept", "7")
+  touch(tab, 12.0, 50.0)
+  (x, top) = (middle_of(tab, 12.0), tab.bounding_box(css(".sketch")).y)
+  tab.finger_move(css(".sketch"), x + right, 50.0 + down)
+  has_scrolled = (tab.bounding_box(css(".sketch")).y - top) * down > 0.0
+
+  // It then turns a corner, and goes further than it has come.
+  tab.finger_move(css(".sketch"), x + right + 2.0 * down, 50.0 + down + 2.0 * right)
+  tab.finger_up()
+  if down.abs() > right.abs() {
+    expect has_scrolled and total(tab) == example_total and tab.is_disabled("Undo")
+    expect tab.value("Days kept") == "7" and tab.is_focused("Days kept")
+  } else {
+    expect rates(tab)[12] != "162,000,000"
+    expect tab.value("Days kept") == "7" and not tab.is_focused("Days kept")
+  }
+}
+
+test "a swipe up scrolls the editor and changes nothing, whatever it starts on" {
+  set_time_limit(120s)
+  tab = open_touch_screen(390, 844, "Partner truck pings")
+  for part in [".usage", "[role=switch]", "#shared-with", ".sketch", ".tools", "textarea"] {
+    target = css("#editor {part}")
+    tab.finger_down(target, 10.0, 10.0)
+    top = tab.bounding_box(target).y
+    tab.finger_move(target, 10.0, -30.0)
+    tab.finger_up()
+    expect tab.bounding_box(target).y < top and tab.is_disabled("Undo")
+  }
+}
+
 test "the mark is on the cluster's busiest hour, and not on the feed's" {
   tab = open_feed(open_tab("/"))
   expect tab.count(css(".sketch .busiest")) == 1 and tab.count(css(".busiest:nth-child(17)")) == 1
