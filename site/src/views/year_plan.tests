@@ -151,3 +151,44 @@ test "the notice doesn't move the card that's pressed to leave the first growth"
   enter(tab, "Growth a month %", "1")
   expect tab.is_visible(css("#typed-figures")) and tab.bounding_box(css("#flow-1")).y == before
 }
+
+fn not_running(tab: BrowserTab) -> List<Text> { tab.texts(css("#plan-late li")) }
+
+const partners = "Not running until April: Partner truck pings and Arrival forecasts."
+const advice = "Choose “Already running” for any that has started."
+
+test "moving the plan past a start names what's left out, on screen and on paper" {
+  tab = open_tab("/")
+  expect not_running(tab) == [partners] and plan_column(tab, "Bill")[12] == "$71,040.00"
+  tab.click("Approve")
+  tab.type("First month", "May")
+  expect not_running(tab) == [partners] and text_of(tab, "#plan").contains(advice)
+  expect (plan_column(tab, "Servers")[0], plan_column(tab, "Bill")[12]) == ("7", "$66,560.00")
+  expect tab.bounding_box(css("#plan-late")).y < tab.bounding_box(css("#plan-chart")).y
+  tab.set_printing(true)
+  expect not_running(tab) == [partners] and not text_of(tab, "#plan").contains(advice)
+  tab.set_printing(false)
+
+  pick(tab, "Partner truck pings")
+  tab.type("Starts", "Already running")
+  expect tab.count(css("#plan-late")) == 0 and not text_of(tab, "#plan").contains(advice)
+  expect (plan_column(tab, "Servers")[0], plan_column(tab, "Bill")[12]) == ("9", "$77,440.00")
+}
+
+test "late starts are named month by month, three at most, with those that wait for a source" {
+  tab = open_tab("/")
+  tab.type("First month", "April")
+  expect tab.count(css("#plan-late")) == 0 and plan_column(tab, "Bill")[12] == "$76,800.00"
+
+  tab.type("First month", "May")
+  pick(tab, "Warehouse load")
+  tab.type("Starts", "June")
+  pick(tab, "Truck pings")
+  tab.type("Starts", "September")
+  expect not_running(tab) == [
+    "Not running until June: Warehouse load.",
+    "Not running until September: Truck pings, Dispatch map, Depot arrivals and 1 other.",
+    partners,
+  ]
+  expect (plan_column(tab, "Servers")[0], plan_column(tab, "Bill")[12]) == ("6", "$64,000.00")
+}
