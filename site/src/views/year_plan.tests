@@ -1,6 +1,8 @@
 import codec
 import test_tabs { BrowserTab, css, open_tab, wait }
-import ../rules/flow { Season }
+import ../rules/example
+import ../rules/flow { Flow, Season }
+import ../rules/plan { Plan }
 import ../rules/samples { late_feed_and_filter, old_save, steady_feed }
 import ../steps {
   choose, enter, open_file, open_with, pick, plan_column, plan_servers, teams_in, text_of, total,
@@ -191,4 +193,43 @@ test "late starts are named month by month, three at most, with those that wait 
     partners,
   ]
   expect (plan_column(tab, "Servers")[0], plan_column(tab, "Bill")[12]) == ("6", "$64,000.00")
+}
+
+type Position = Int where 0 <= it < 11
+
+// This goes by the plan's traffic, and not by its starts. All the example's flows have traffic.
+test "whatever the first month's figures leave out is named or counted, under the month that has it" (
+  first: Month,
+  starts: List<(Position, Month?)>,
+) {
+  set_time_limit(120s)
+  var sheet = example.parcel_network()
+  sheet.first_month = first
+  for (at, start) in starts { sheet.put(Flow { ..sheet.flows[at], start }) }
+  months = Plan.of(sheet)?.months else panic("the example stays within the limit")
+
+  var expected = List<Text>()
+  for place in 1..12 {
+    var names = List<Text>()
+    for at, flow in sheet.flows {
+      if months.find_where(month => month.needs.loads[at].traffic.sum() > 0) == place {
+        names.push(flow.name)
+      }
+    }
+
+    named = match names[..] {
+      [] => continue
+      [a] => "{a}"
+      [a, b] => "{a} and {b}"
+      [a, b, c] => "{a}, {b} and {c}"
+      [a, b, c, _] => "{a}, {b}, {c} and 1 other"
+      else => "{names[..3].join(", ")} and {names.size - 3} others"
+    }
+
+    expected.push("Not running until {months[place].month.label}: {named}.")
+  }
+
+  tab = open_with(sheet)
+  expect not_running(tab) == expected
+  expect text_of(tab, "#plan").contains(advice) != expected.is_empty()
 }
