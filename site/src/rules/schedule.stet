@@ -60,6 +60,52 @@ pub fn starts_of(sheet: Sheet) -> List<Start> {
   starts
 }
 
+// The flows that start in one of the plan's later months, by their positions on the sheet.
+pub data LateStart { place: Place, positions: List<Size> }
+
+pub fn late_starts(starts: [Start]) -> List<LateStart> {
+  // Nothing that's missing from the first month goes unlisted, and nothing else is listed.
+  claim every at, start in starts {
+    if start > 0 {
+      any late in result { late.positions.has(at) }
+    }
+  }
+
+  claim every late in result {
+    late.place > 0
+      and not late.positions.is_empty()
+      and every at in late.positions { at < starts.size and starts[at] == late.place }
+  }
+
+  // The months are in the plan's order, and each one's flows in the sheet's.
+  claim every next in 1..result.size { result[next - 1].place < result[next].place }
+  claim every late in result {
+    every next in 1..late.positions.size { late.positions[next - 1] < late.positions[next] }
+  }
+
+  var months = List<LateStart>()
+  for place in 1..12 {
+    invariant every at, start in starts {
+      if 0 < start < place {
+        any late in months { late.positions.has(at) }
+      }
+    }
+
+    var positions = List<Size>()
+    for at, start in starts {
+      invariant every earlier in 0..at {
+        if starts[earlier] == place { positions.has(earlier) }
+      }
+
+      if start == place { positions.push(at) }
+    }
+
+    if not positions.is_empty() { months.push(LateStart { place, positions }) }
+  }
+
+  months
+}
+
 spec fn factor_after(months: Int, growth: Growth) -> Int {
   if months <= 0 { return 1_000_000 }
   (factor_after(months - 1, growth) * (100_00 + growth.units)).ceil_div(100_00)

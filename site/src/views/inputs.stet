@@ -29,7 +29,9 @@ view Entry(text: Str, on.enter: Text, ...input) {
 }
 
 // Whatever was typed has taken effect by the next draw.
-pub fn leave_field() { document.query_selector("input:focus, textarea:focus")?.blur() }
+pub fn leave_field() {
+  document.query_selector("input:focus, textarea:focus")?.blur()
+}
 
 view Field(label: Str, unit: Str = "", children: view()) {
   <label>

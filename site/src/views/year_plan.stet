@@ -9,6 +9,8 @@ import ./inputs { Switch }
 import ./plan_chart { PlanChart }
 import ./plan_tables { PlanTables }
 
+const max_named = 3
+
 pub view YearPlan() {
   first = state.sheet.first_month
 
@@ -38,9 +40,37 @@ pub view YearPlan() {
         on.flip={change(it => it.keeps_servers = value)}
       />
     </div>
+    <LateStarts/>
     if state.plan is some(plan) { <PlanChart plan={plan}/> }
     if state.plan_periods is some(periods) { <PlanTables periods={periods}/> } else { <TooHigh/> }
   </section>
+}
+
+// A start is a calendar month, so one that has passed counts as next year's.
+view LateStarts() {
+  months = schedule.late_starts(state.starts)
+
+  if months.is_empty() { return }
+
+  <div id="plan-late" class="alert">
+    <ul>
+      for late in months key late.place {
+        month = state.sheet.first_month.after(late.place)
+        <li>"Not running until {month.label}: {name_some(late.positions)}."</li>
+      }
+    </ul>
+    <p class="screen-only">"Choose “Already running” for any that has started."</p>
+  </div>
+}
+
+fn name_some(positions: [Size]) -> Text {
+  shown = min(positions.size, max_named)
+  var parts: List<Text> = positions[..shown].map(at => state.sheet.flows[at].name)
+  if positions.size > shown {
+    parts.push((positions.size - shown).with_noun("other", "others"))
+  }
+
+  words.list(parts)
 }
 
 view TooHigh() {
