@@ -1,6 +1,6 @@
 // A press that also leaves a field, whose entry may move what was pressed.
 import test_tabs { BrowserTab, css, open_tab, role }
-import ./steps { pick, total }
+import ./steps { pick, text_of, total }
 
 with test_tabs
 
@@ -50,4 +50,47 @@ test "dragging off a button cancels its click, and the typing still takes effect
   tab.point_at(css("main"), end.x + 10.0 - page.x, end.y + 10.0 - page.y)
   tab.pointer_up()
   expect total(tab) == with_7_days and tab.count(css(".flow-card.proposed")) == 2
+}
+
+// The saved sheet, and what the editor shows.
+fn outcome(tab: BrowserTab) -> List<Text> {
+  [tab.stored(:local, "sheet") else "", text_of(tab, "#editor")]
+}
+
+test "pressing any kind of control after typing does the same as pressing Enter first" {
+  set_time_limit(120s)
+
+  // The days move the page up a line, and the size moves the editor down one. Each press is at the
+  // edge that moves away.
+  (days, size) = ("Days kept", "Message size bytes")
+  (width, height, label, control) = each(
+    (1366, 768, days, "Approve"),
+    (1366, 768, days, css("#flow-1")),
+    (1440, 900, size, "An hour later"),
+    (1440, 900, size, css("summary")),
+    (1024, 768, size, css("#editor label", text: "Only proposed")),
+  )
+  has_finger = each(false, true)
+  var outcomes = List<List<Text>>()
+  for presses_enter in [true, false] {
+    tab = open_tab("/", browser: "{presses_enter}")
+    tab.resize(width, height)
+    pick(tab, "Partner truck pings")
+    tab.scroll_by(css("#running-total"), 0.0, -2000.0)
+    tab.type(label, if label == days { "7" } else { "10m" })
+    if presses_enter { tab.press("enter") }
+    y = if label == days { tab.bounding_box(control).height - 3.0 } else { 3.0 }
+    if has_finger {
+      tab.finger_down(control, 12.0, y)
+      tab.finger_up()
+    } else {
+      tab.point_at(control, 12.0, y)
+      tab.pointer_down()
+      tab.pointer_up()
+    }
+
+    outcomes.push(outcome(tab))
+  }
+
+  expect outcomes[1] == outcomes[0]
 }
