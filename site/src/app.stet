@@ -2,6 +2,7 @@ import widgets/dialog
 import widgets/shortcuts { Command }
 import widgets/toasts
 import widgets/tooltips
+import ./presses
 import ./selection
 import ./state
 import ./undo_keys
@@ -42,7 +43,11 @@ view Page() {
     }
   }
 
-  <div class="page" on.keydown={press(event)}>
+  <div
+    class="page"
+    on.keydown={press(event)}
+    on.mousedown={await presses.leave_field_at_release(event)}
+  >
     <TopBar/>
     <main>
       if state.is_save_unreadable {

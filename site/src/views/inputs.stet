@@ -28,11 +28,6 @@ view Entry(text: Str, on.enter: Text, ...input) {
   />
 }
 
-// Whatever was typed has taken effect by the next draw.
-pub fn leave_field() {
-  document.query_selector("input:focus, textarea:focus")?.blur()
-}
-
 view Field(label: Str, unit: Str = "", children: view()) {
   <label>
     {label}

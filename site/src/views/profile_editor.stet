@@ -1,13 +1,13 @@
 // Shapes a feed's day: by a pattern, by drawing it, or by typing each hour's rate.
 import icons { Icon }
 import widgets/toasts
+import ../presses { leave_field }
 import ../rules/profile { Pattern, Profile, shape_of }
 import ../state
 import ../stroke { Point, Stroke, chart_top }
 import ../typed_count
 import ../undo_keys
 import ../words
-import ./inputs { leave_field }
 import ./parts { HourAxis, percent_of }
 
 const rates_advice = "Give 24 whole numbers of up to 10 billion, one for each hour from midnight."
