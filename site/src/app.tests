@@ -1,8 +1,7 @@
-import json
 import test_tabs { css, open_tab }
 import ./rules/example
 import ./rules/flow { Filter, Flow }
-import ./steps { enter, example_total, pick, plan_column, text_of, total }
+import ./steps { enter, example_total, open_with, pick, plan_column, text_of, total }
 
 with test_tabs
 
@@ -83,8 +82,7 @@ test "a full sheet with one long chain of filters is drawn, and takes no more" {
     sheet.put(Flow { id, name: "Copy {id}", team: 0, kind: :filter(filter) })
   }
 
-  tab = open_tab("/")
-  tab.store(:local, "sheet", json.encode(sheet))
+  tab = open_with(sheet)
 
   // Each of the 489 filters stores 12.474 TB.
   expect text_of(tab, "#servers") == "2,042 servers"

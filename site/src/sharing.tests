@@ -1,19 +1,14 @@
 // A shared cost, as it's read in the bill, the plan, the CSVs and the printout, and as it's saved.
-import codec
-import test_tabs { BrowserTab, css, open_tab, wait }
-import ./rules/samples { unshared_save }
+import test_tabs { BrowserTab, css, open_tab }
+import ./rules/samples { save_before_sharing }
 import ./steps {
-  choose, download_csv, enter, open_file, open_vans, pick, plan_column, share, teams_in, text_of,
+  csv_rows, hand_over, open_as, open_vans, pick, plan_column, share, teams_in, text_of,
 }
 
 with test_tabs
 
 fn bill_row(tab: BrowserTab, team: Size) -> Text {
   tab.texts(css("#bill tbody tr:nth-child({team + 1}) td[data-label]"))[2..].join(" ")
-}
-
-fn csv_rows(tab: BrowserTab, what: Str) -> List<Text> {
-  download_csv(tab, what: what).replace("\"", "").lines().map(row => "{row}")
 }
 
 test "the bill, its CSV and the printout have each team's part, and what the proposal adds to it" {
@@ -75,18 +70,10 @@ test "the plan, its CSV and the printout have each team's part from the month th
 }
 
 test "sharing survives a reload, a file and a link" {
-  (tab, other) = (open_vans(), open_tab("/", browser: "colleague"))
+  tab = open_vans()
   tab.reload()
   expect teams_in(tab, "Year") == vans_year
-  if each("file", "link") == "file" {
-    choose(tab, "Save to a file")
-    open_file(other, tab.downloads()[0].text())
-  } else {
-    choose(tab, "Copy a link to it")
-    other.visit("/#{tab.copied()?.cut('#').1 else ""}")
-  }
-
-  wait(1s)
+  other = hand_over(tab, each(:file, :link))
   expect teams_in(other, "Year") == vans_year and bill_row(other, 3) == "$241.92 $8.00 $249.92"
   pick(other, "Van pings")
   expect (other.value("Shared with"), other.value("Their part %")) == ("3", "25")
@@ -96,14 +83,7 @@ test "an older save, file or link opens with nothing shared" {
   tab = open_tab("/")
 
   // The title shows that it's this sheet that opened, and not the example.
-  older = unshared_save.replace("Parcel network", "Older")
-  match each("save", "file", "link") {
-    "save" => tab.store(:local, "sheet", older)
-    "file" => open_file(tab, older)
-    else => tab.visit("/#sheet={codec.base64_url(older)}")
-  }
-
-  wait(1s)
+  open_as(tab, each(:save, :file, :link), save_before_sharing.replace("Parcel network", "Older"))
   expect tab.value("Sheet title") == "Older" and not text_of(tab, "#line-items").contains("%")
   expect bill_row(tab, 0).contains(" $960.80 ") and teams_in(tab, "Year").starts_with("$17,319.69")
   expect plan_column(tab, "Bill")[12] == "$71,040.00"

@@ -2,12 +2,13 @@
 import random
 import test_tabs { BrowserTab, css, open_tab, role }
 import ./rules/example
-import ./steps { choose, enter, example_total, open_with, pick, total }
+import ./steps {
+  choose, enter, example_total, open_with, pick, rates_field, saved, show_rates, total,
+}
 
 with test_tabs
 
 const peak = "Messages at its peak /h"
-const rates = "Hourly rates from midnight"
 const with_30_days = "18 servers · $11,520.00"
 
 test "with the cursor still in a field, the keys undo and redo its entry" {
@@ -50,8 +51,6 @@ test "Ctrl+Z takes back a new feed, and not the title that was typed before it" 
   expect tab.count(css(".flow-card")) == 11 and tab.value("Sheet title") == "Budget"
 }
 
-fn saved(tab: BrowserTab) -> Text { tab.stored(:local, "sheet") else panic("a sheet was stored") }
-
 test "in every kind of field, Ctrl+Z takes back the typing alone, and after that it's Undo" {
   set_time_limit(120s)
   (place, label, valid) = each(
@@ -61,14 +60,14 @@ test "in every kind of field, Ctrl+Z takes back the typing alone, and after that
     ("Teams", "New team", "Payroll"),
     ("Truck pings", "Name", "Vans"),
     ("Truck pings", "Copies", "5"),
-    ("Truck pings", rates, "1m ".repeat(24)),
+    ("Truck pings", rates_field, "1m ".repeat(24)),
   )
   tab = open_with(example.parcel_network())
   first = saved(tab)
   enter(tab, "Spare servers", "3")
   second = saved(tab)
   if place == "Truck pings" { pick(tab, place) } else { tab.click(place) }
-  if label == rates { tab.click("Type or paste each hour's rate") }
+  if label == rates_field { show_rates(tab) }
   before = tab.value(label)
 
   for typed in [valid, " "] {
@@ -96,27 +95,27 @@ test "Ctrl+Z takes back rates that were turned down, and their warning" {
   tab = open_tab("/")
   pick(tab, "Truck pings")
   enter(tab, "Days kept", "30")
-  tab.click("Type or paste each hour's rate")
-  before = tab.value(rates)
-  tab.type(rates, "1 2 3")
+  show_rates(tab)
+  before = tab.value(rates_field)
+  tab.type(rates_field, "1 2 3")
   tab.focus("Copies")
   expect tab.count(css("details .danger")) == 1
-  tab.press_in(rates, "ctrl+z")
-  expect (tab.value(rates), total(tab)) == (before, with_30_days)
+  tab.press_in(rates_field, "ctrl+z")
+  expect (tab.value(rates_field), total(tab)) == (before, with_30_days)
   expect tab.count(css("details .danger")) == 0
 }
 
 test "after the keys have changed a field, leaving it enters only what's typed afresh" {
   set_time_limit(120s)
-  (label, way_out) = each(("Days kept", "enter"), ("Days kept", "tab"), (rates, "tab"))
+  (label, way_out) = each(("Days kept", "enter"), ("Days kept", "tab"), (rates_field, "tab"))
   tab = open_with(example.parcel_network())
 
   // Only Chromium has its own idea of when a field has changed, and a size needs Chromium.
   _ = tab.bounding_box(css("main"))
   first = saved(tab)
   pick(tab, "Truck pings")
-  tab.click("Type or paste each hour's rate")
-  tab.type(label, "30 ".repeat(if label == rates { 24 } else { 1 }))
+  show_rates(tab)
+  tab.type(label, "30 ".repeat(if label == rates_field { 24 } else { 1 }))
   tab.focus("Copies")
   (entered, second) = (tab.value(label), saved(tab))
   tab.type(label, "5")
@@ -132,7 +131,14 @@ test "after the keys have changed a field, leaving it enters only what's typed a
   }
 }
 
-const labels: List<Text> = ["Sheet title", "Name", "Days kept", peak, "Growth a month %", rates]
+const labels: List<Text> = [
+  "Sheet title",
+  "Name",
+  "Days kept",
+  peak,
+  "Growth a month %",
+  rates_field,
+]
 
 type Step =
   | fill
@@ -153,7 +159,7 @@ test "undoing and redoing, by key or by button, only give the sheets that she ha
   (undo, redo) = (role(:button, "Undo"), role(:button, "Redo"))
   tab = open_with(example.parcel_network())
   pick(tab, "Truck pings")
-  tab.click("Type or paste each hour's rate")
+  show_rates(tab)
 
   // `at` is the open sheet's place in `had`, and `typing` is the field whose entry is waiting.
   var had = [seen(tab)].list(), at = 0, typing: Text? = none
@@ -170,13 +176,13 @@ test "undoing and redoing, by key or by button, only give the sheets that she ha
     }
 
     // Each turn has a number of its own, so that every entry is a change.
-    entry = "{turn + 10} ".repeat(if label == rates { 24 } else { 1 })
+    entry = "{turn + 10} ".repeat(if label == rates_field { 24 } else { 1 })
     match step {
       :fill => {
         tab.type(label, entry)
         typing = label
       }
-      :fill_and_enter => if label != rates {
+      :fill_and_enter => if label != rates_field {
         enter(tab, label, entry)
         had.truncate(at + 1)
         had.push(seen(tab))

@@ -3,7 +3,7 @@ import ./example
 import ./cluster { Cluster }
 import ./flow { Feed, Flow, Keeping, Season, Sharing }
 import ./profile { Profile, max_rate, shape_of }
-import ./samples { late_feed_and_filter, old_save, steady_feed }
+import ./samples { late_feed_and_filter, save_before_plans, steady_feed }
 
 fn plan_of(sheet: Sheet) -> Plan { Plan.of(sheet) else panic("no peak is too high") }
 
@@ -40,7 +40,7 @@ test "from October, January begins with December's disk, and kept servers are id
 }
 
 test "the example, as it was saved before there were plans, has twelve months alike" {
-  plan = plan_of(json.decode<Sheet>(old_save))
+  plan = plan_of(json.decode<Sheet>(save_before_plans))
   expect plan.months.all(month => month.servers == 9 and month.costs.bill == 5760_00)
   expect (plan.year.bill, plan.year.teams[0], plan.year.idle) == (69120_00, 11529_60, 23008_56)
 }

@@ -6,10 +6,10 @@ import ./sheet { Sheet }
 import ./units { Hour }
 
 // The example, as the page saved it before it could plan a year.
-pub const old_save: Str = embed "fixtures/example_before_plans.json"
+pub const save_before_plans: Str = embed "fixtures/example_before_plans.json"
 
 // The example, as the page saved it before costs could be shared.
-pub const unshared_save: Str = embed "fixtures/example_before_sharing.json"
+pub const save_before_sharing: Str = embed "fixtures/example_before_sharing.json"
 
 fn burst(messages: Rate, at: Hour) -> Feed {
   profile = Profile.of(List.filled_by(24, hour => if hour == at { messages } else { 0 }))

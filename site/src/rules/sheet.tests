@@ -1,7 +1,7 @@
 import ./example
 import ./flow { Feed, Filter, Reader, no_season }
 import ./profile { Profile, shape_of }
-import ./samples { old_save, unshared_save }
+import ./samples { save_before_plans, save_before_sharing }
 
 fn feed(id: Int, team: Size = 0) -> Flow {
   profile = Profile { peak: 10, shape: shape_of(:steady) }
@@ -129,8 +129,9 @@ test "sharing reads back, unless its team or its percentage is impossible" {
 }
 
 test "the example has nothing shared, and nor has an older save" {
-  expect json.decode<Sheet>(unshared_save) == example.parcel_network()
-  expect json.decode<Sheet>(each(old_save, unshared_save)).flows.all(flow => flow.sharing is none)
+  expect json.decode<Sheet>(save_before_sharing) == example.parcel_network()
+  expect json.decode<Sheet>(each(save_before_plans, save_before_sharing)).flows
+    .all(flow => flow.sharing is none)
 }
 
 test "a saved sheet reads back, unless its links are broken" {
@@ -142,7 +143,7 @@ test "a saved sheet reads back, unless its links are broken" {
 }
 
 test "a sheet that was saved before there were plans opens with the defaults" {
-  sheet = json.decode<Sheet>(old_save)
+  sheet = json.decode<Sheet>(save_before_plans)
   expect sheet.first_month == :january and not sheet.keeps_servers and sheet.flows.size == 11
   for flow in sheet.flows {
     expect flow.start is none

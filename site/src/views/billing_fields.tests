@@ -1,10 +1,10 @@
 import test_tabs { BrowserTab, css, open_tab }
-import ../steps { enter, example_total, open_vans, pick, share, text_of, total }
+import ../steps { bill_amounts, enter, example_total, open_vans, pick, share, text_of, total }
 
 with test_tabs
 
 // What Depots, Fleet, Customer care and Analytics pay a month.
-fn charges(tab: BrowserTab) -> Text { tab.texts(css("#bill .amount"))[..4].join(" ") }
+fn charges(tab: BrowserTab) -> Text { bill_amounts(tab)[..4].join(" ") }
 
 fn parts(tab: BrowserTab) -> Text { text_of(tab, "#parts > *") }
 

@@ -1,5 +1,5 @@
 import test_tabs { css, open_tab }
-import ../steps { enter, example_total, text_of, total }
+import ../steps { bill_amounts, enter, example_total, text_of, total }
 
 with test_tabs
 
@@ -31,11 +31,11 @@ test "the way of charging moves money between teams, and leaves the bill alone" 
   expect text_of(tab, ".fields output") == "0%"
 
   // Depots stores 7.128 TB, at $640 for 3 TB.
-  expect tab.texts(css("#bill .amount"))[0] == "$1,520.64"
+  expect bill_amounts(tab)[0] == "$1,520.64"
   tab.click("Charge only for what sets the count")
 
   // It moves 25.61 and 0.7 MB/s in the busy hours, at $640 for 42 MB/s.
-  expect tab.texts(css("#bill .amount"))[0] == "$400.97"
+  expect bill_amounts(tab)[0] == "$400.97"
   expect text_of(tab, "#rates")
     .starts_with("A server costs $0.00 for the 3 TB it may hold, and $640.00")
   expect total(tab) == example_total

@@ -1,5 +1,5 @@
 import test_tabs { css, open_tab }
-import ../steps { enter, example_total, pick, text_of, total, usage }
+import ../steps { bill_amounts, enter, example_total, pick, text_of, total, usage }
 
 with test_tabs
 
@@ -17,7 +17,7 @@ test "a feed is added, then a filter of it, then a reader of that" {
   // A working day comes to 12.7 peak hours, and averages 88.8% of its peak in the busy hours.
   expect usage(tab)
     == "Stores 4.57 TB, from 229 GB a day | $487.68 | Charged for 8.88 MB/s in the busy hours | $67.66 | A month | $555.34"
-  expect tab.texts(css("#bill .amount"))[1] == "$2,050.34"
+  expect bill_amounts(tab)[1] == "$2,050.34"
   expect total(tab) == "10 servers · $6,400.00"
 
   tab.click("Add a filter")

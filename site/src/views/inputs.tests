@@ -1,5 +1,5 @@
 import test_tabs { BrowserTab, css, open_blank_tab, open_tab, role }
-import ../steps { enter, pick, text_of, total }
+import ../steps { enter, pick, rates_field, show_rates, text_of, total }
 
 with test_tabs
 
@@ -14,12 +14,12 @@ test "however a field is left, an entry that's turned down changes nothing, and 
     ("", "Spare servers", "two"),
     ("Truck pings", "Name", " "),
     ("Truck pings", "Days kept", "0"),
-    ("Truck pings", "Hourly rates from midnight", "1 2 3"),
+    ("Truck pings", rates_field, "1 2 3"),
     ("Late parcels", "Messages kept %", "101"),
   )
   tab = open_tab("/")
   if card != "" { pick(tab, card) }
-  if card == "Truck pings" { tab.click("Type or paste each hour's rate") }
+  if card == "Truck pings" { show_rates(tab) }
   expect not shows_a_warning(tab)
 
   // The first way out leaves the field where it is, and the others take it away.

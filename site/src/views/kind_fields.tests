@@ -1,9 +1,9 @@
 // The proofs start from the sheet, so these check that what's typed gets there, and nothing else.
 import json
-import test_tabs { BrowserTab, open_tab }
+import test_tabs { BrowserTab }
 import ../rules/profile { shape_of }
 import ../rules/sheet { Sheet }
-import ../steps { enter, pick }
+import ../steps { enter, expect_only_change, open_with, pick }
 
 with test_tabs
 
@@ -32,16 +32,9 @@ fn open_at(name: Str) -> (BrowserTab, Sheet) {
   sheet.put(Flow { id: 3, name: "Late", team: 1, kind: :filter(filter), is_proposed: true })
   sheet.put(Flow { id: 4, name: "Report", team: 1, kind: :reader(reader), is_proposed: true })
 
-  tab = open_tab("/")
-  tab.store(:local, "sheet", json.encode(sheet))
+  tab = open_with(sheet)
   pick(tab, name)
   (tab, sheet)
-}
-
-fn expect_only_change(tab: BrowserTab, sheet: Sheet, was: Str, now: Str) {
-  before = json.encode(sheet)
-  expect before.split_text(was).list().size == 2
-  expect tab.stored(:local, "sheet") == before.replace(was, now)
 }
 
 test "a number changes its own setting, and no other" {

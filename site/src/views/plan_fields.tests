@@ -1,17 +1,9 @@
-import json
-import test_tabs { BrowserTab, css, open_tab }
+import test_tabs { css, open_tab }
 import ../rules/example
 import ../rules/samples { late_feed_and_filter }
-import ../steps { enter, example_total, open_with, pick, text_of, total }
+import ../steps { enter, example_total, expect_only_change, open_with, pick, text_of, total }
 
 with test_tabs
-
-fn expect_only_change(tab: BrowserTab, was: Str, now: Str) {
-  before = json.encode(example.parcel_network())
-  expect before.split_text(was).list().size == 2
-  expect tab.stored(:local, "sheet") == before.replace(was, now)
-  expect total(tab) == example_total
-}
 
 test "a growth or a season changes its own setting, and leaves the monthly bill alone" {
   (label, typed, was, now) = each(
@@ -26,7 +18,8 @@ test "a growth or a season changes its own setting, and leaves the monthly bill 
   tab = open_tab("/")
   pick(tab, "Parcel scans")
   enter(tab, label, typed)
-  expect_only_change(tab, was, now)
+  expect_only_change(tab, example.parcel_network(), was, now)
+  expect total(tab) == example_total
 }
 
 test "a growth that's turned down changes nothing, and gets the range" {
@@ -50,7 +43,8 @@ test "a start changes only itself, and can be taken away" {
   tab = open_tab("/")
   pick(tab, "Partner truck pings")
   tab.type("Starts", choice)
-  expect_only_change(tab, `,"start":"april"`, now)
+  expect_only_change(tab, example.parcel_network(), `,"start":"april"`, now)
+  expect total(tab) == example_total
 }
 
 test "a reader that's left at Already running waits for its feed, even after approval" {

@@ -2,7 +2,7 @@ import json
 import test_tabs { BrowserTab, css, open_tab }
 import ../rules/example
 import ../rules/flow { Flow }
-import ../rules/samples { late_feed_and_filter, old_save }
+import ../rules/samples { late_feed_and_filter, save_before_plans }
 import ../rules/sheet { Sheet }
 import ../steps { open_with, plan_column, plan_servers, text_of }
 
@@ -32,7 +32,7 @@ test "the plan without the proposal has the same first month, and keeps its own 
 }
 
 test "on an older sheet, the proposal adds to each month what it adds to the monthly bill" {
-  expect additions(open_with(json.decode<Sheet>(old_save)))
+  expect additions(open_with(json.decode<Sheet>(save_before_plans)))
     == List<Text>.filled(12, "+$1,280.00") + ["+$15,360.00"]
 }
 

@@ -1,14 +1,14 @@
 import test_tabs { BrowserTab, css, open_blank_tab, open_tab, role }
-import ../steps { enter, example_total, pick, text_of, total, usage }
+import ../steps {
+  enter, example_total, pick, rates_field, saved, show_rates, text_of, total, usage,
+}
 
 with test_tabs
-
-const rates_field = "Hourly rates from midnight"
 
 fn open_feed(tab: BrowserTab) -> BrowserTab {
   tab.resize(1440, 1000)
   pick(tab, "Truck pings")
-  tab.click("Type or paste each hour's rate")
+  show_rates(tab)
   tab
 }
 
@@ -18,7 +18,7 @@ fn open_touch_screen(width: Int, height: Int, feed: Str) -> BrowserTab {
   tab.resize(width, height)
   tab.visit("/")
   pick(tab, feed)
-  tab.click("Type or paste each hour's rate")
+  show_rates(tab)
   tab
 }
 
@@ -146,7 +146,7 @@ test "whatever is typed takes effect first, and a drawing is its own step, of on
   undo = role(:button, "Undo")
   tab.type(label, typed)
   tab.press("tab")
-  (typed_rates, typed_sheet) = (rates(tab), tab.stored(:local, "sheet"))
+  (typed_rates, typed_sheet) = (rates(tab), saved(tab))
   tab.click(undo)
 
   tab.type(label, typed)
@@ -166,7 +166,7 @@ test "whatever is typed takes effect first, and a drawing is its own step, of on
 
   for hour, rate in rates(tab) { expect (rate != typed_rates[hour]) == (2 <= hour <= last) }
   tab.click(undo)
-  expect tab.stored(:local, "sheet") == typed_sheet
+  expect saved(tab) == typed_sheet
   tab.click(undo)
   expect tab.is_disabled(undo)
 }

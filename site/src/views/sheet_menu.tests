@@ -1,10 +1,10 @@
-import codec
 import csv
-import test_tabs { BrowserTab, css, open_tab, wait }
+import test_tabs { css, open_tab, wait }
 import ../rules/flow { Flow }
 import ../rules/samples { steady_feed }
 import ../steps {
-  choose, download_csv, enter, example_total, open_with, plan_column, text_of, total,
+  bill_amounts, choose, copied_link, csv_rows, download_csv, enter, example_total, link_to, open_as,
+  open_with, plan_column, save_to_file, saved, text_of, total,
 }
 
 with test_tabs
@@ -14,8 +14,7 @@ test "a blank sheet has only idle spares, until a feed is added" {
   choose(tab, "Start a blank sheet")
   expect text_of(tab, "#reason strong, #peaks")
     == "There's nothing to carry yet. | There's no traffic yet."
-  expect text_of(tab, "#bill .amount")
-    == "$0.00 | $0.00 | $1,280.00 | $0.00 | $1,280.00 | $1,280.00"
+  expect bill_amounts(tab) == ["$0.00", "$0.00", "$1,280.00", "$0.00", "$1,280.00", "$1,280.00"]
   enter(tab, "Spare servers", "0")
   expect total(tab) == "0 servers · $0.00"
   tab.click("Add a feed")
@@ -38,35 +37,32 @@ test "work isn't replaced without asking" {
 test "a saved file opens in another browser, and a damaged one is refused" {
   tab = open_tab("/")
   enter(tab, "Spare servers", "3")
-  choose(tab, "Save to a file")
-  saved = tab.downloads()[0].text()
+  file = save_to_file(tab)
 
   other = open_tab("/", browser: "colleague")
-  other.add_file("good.json", "application/json", saved.bytes)
-  other.add_file("bad.json", "application/json", saved.replace(`"source":1,`, `"source":99,`).bytes)
+  other.add_file("good.json", "application/json", file.bytes)
+  other.add_file("bad.json", "application/json", file.replace(`"source":1,`, `"source":99,`).bytes)
   choose(other, "Open a file")
   other.drop_files(css(".drop-zone"), ["bad.json"])
   expect other.is_visible("That file isn't a sheet that this page can read.")
   other.drop_files(css(".drop-zone"), ["good.json"])
   expect total(other) == "10 servers · $6,400.00"
-  expect other.stored(:local, "sheet") == tab.stored(:local, "sheet")
+  expect saved(other) == saved(tab)
 }
 
 test "a link carries the sheet, and is opened only once" {
   tab = open_tab("/")
   enter(tab, "Spare servers", "3")
-  choose(tab, "Copy a link to it")
-  link = tab.copied() else ""
-  expect link.starts_with("http")
+  link = copied_link(tab)
 
-  other = open_tab("/#{link.cut('#').1 else ""}", browser: "colleague")
+  other = open_tab(link, browser: "colleague")
   wait(1s)
   expect total(other) == "10 servers · $6,400.00"
-  expect other.stored(:local, "sheet") == tab.stored(:local, "sheet")
+  expect saved(other) == saved(tab)
   enter(other, "Spare servers", "4")
   other.reload()
   expect other.value("Spare servers") == "4" and not other.is_visible("Replace")
-  other.visit("/#{link.cut('#').1 else ""}")
+  other.visit(link)
   wait(1s)
   other.click("Replace")
   expect other.value("Spare servers") == "3"
@@ -88,7 +84,7 @@ fn crowded_sheet(team_count: Size, flow_count: Size) -> Text {
 }
 
 test "a link with thousands of teams is refused, and isn't saved" {
-  tab = open_tab("/#sheet={codec.base64_url(crowded_sheet(2000, 0))}")
+  tab = open_tab(link_to(crowded_sheet(2000, 0)))
   wait(1s)
   expect tab.value("Sheet title") == "Parcel network" and tab.stored(:local, "sheet") is none
   expect text_of(tab, ".toasts").starts_with("That link is damaged.")
@@ -98,23 +94,14 @@ test "a file or a link opens with 500 teams and 500 flows, and with no more of e
   set_time_limit(120s)
   (teams, flows, title) =
     each((500, 500, "Crowd"), (501, 0, "Parcel network"), (1, 501, "Parcel network"))
-  sheet = crowded_sheet(teams, flows)
   tab = open_tab("/")
-  if each("file", "link") == "file" {
-    tab.add_file("crowd.json", "application/json", sheet.bytes)
-    choose(tab, "Open a file")
-    tab.type(css("input[type=file]"), "crowd.json")
-  } else {
-    tab.visit("/#sheet={codec.base64_url(sheet)}")
-  }
-
-  wait(1s)
+  open_as(tab, each(:file, :link), crowded_sheet(teams, flows))
   expect tab.value("Sheet title") == title
 }
 
 test "the CSV has the bill's figures, and what the proposal adds until it's approved" {
   tab = open_tab("/")
-  rows: List<Str> = [
+  rows: List<Text> = [
     "Charged to,Storage,Traffic,A month,Proposal adds",
     "Depots,760.32,200.48,960.80,-146.63",
     "Fleet,716.88,766.52,1483.40,918.95",
@@ -124,9 +111,9 @@ test "the CSV has the bill's figures, and what the proposal adds until it's appr
     "Unused room,370.85,266.53,637.38,32.09",
     "Monthly bill,2880.00,2880.00,5760.00,1280.00",
   ]
-  expect download_csv(tab).replace("\"", "").lines() == rows
+  expect csv_rows(tab, "bill") == rows
   tab.click("Approve")
-  expect download_csv(tab).replace("\"", "").lines() == rows.map(row => row.cut_last(',').0)
+  expect csv_rows(tab, "bill") == rows.map(row => "{row.cut_last(',').0}")
 }
 
 fn as_plain_number(shown: Str) -> Text {
@@ -154,8 +141,7 @@ test "whatever is proposed, the CSV has each column of money that the screen has
 
 test "the plan's CSV has plain numbers, and what the proposal adds until it's approved" {
   tab = open_tab("/")
-  text = download_csv(tab, what: "plan").replace("\"", "")
-  rows = text.lines()
+  rows = csv_rows(tab, "plan")
   expect rows.size == 14
     and [rows[0], rows[1], rows[12], rows[13]] == [
       "Month,Servers,What sets the count,Storage (GB),Depots,Fleet,Customer care,Analytics,Idle capacity,Bill,Proposal adds",
@@ -164,8 +150,7 @@ test "the plan's CSV has plain numbers, and what the proposal adds until it's ap
       "Year,,,,17319.69,14269.71,10515.29,8012.22,20923.09,71040.00,7680.00",
     ]
   tab.click("Approve")
-  expect download_csv(tab, what: "plan").replace("\"", "").lines()
-    == rows.map(row => row.cut_last(',').0)
+  expect csv_rows(tab, "plan") == rows.map(row => "{row.cut_last(',').0}")
 }
 
 test "the plan's CSV has each amount that the screen has" {

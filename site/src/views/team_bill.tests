@@ -1,6 +1,6 @@
 import test_tabs { css, open_tab }
 import ../rules/samples { night_and_day }
-import ../steps { enter, open_with, pick, text_of, total }
+import ../steps { bill_amounts, choose, enter, open_with, pick, text_of, total }
 
 with test_tabs
 
@@ -41,8 +41,7 @@ test "an hour is named as soon as it has any weight" {
 
 test "a bill without traffic names no hour" {
   tab = open_tab("/")
-  tab.click("Sheet")
-  tab.click("Start a blank sheet")
+  choose(tab, "Start a blank sheet")
   expect text_of(tab, "#busy-hours") == "There's no traffic, so there are no busy hours."
   expect not text_of(tab, "#bill, #line-items").contains(":00")
 }
@@ -52,7 +51,7 @@ test "a feed that moves the busiest hour moves another team's charge only a litt
   tab = open_tab("/")
   pick(tab, "Parcel scans")
   enter(tab, "Messages at its peak /h", peak)
-  expect tab.texts(css("#bill .amount"))[2] == charge and total(tab).starts_with("9 servers")
+  expect bill_amounts(tab)[2] == charge and total(tab).starts_with("9 servers")
 }
 
 test "an uneven split shows in the spares and in the whole bill" {

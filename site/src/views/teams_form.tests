@@ -1,5 +1,5 @@
 import test_tabs { BrowserTab, css, open_tab }
-import ../steps { enter, pick, text_of }
+import ../steps { bill_amounts, enter, pick, text_of }
 
 with test_tabs
 
@@ -16,7 +16,7 @@ test "a new team takes over a reader, and its charge" {
   enter(tab, "New team", "Web")
   pick(tab, "Tracking page")
   tab.type("Billed to", "Web")
-  expect tab.texts(css("#bill .amount"))[2..6] == ["$303.54", "$899.73", "$195.15", "$3,842.62"]
+  expect bill_amounts(tab)[2..6] == ["$303.54", "$899.73", "$195.15", "$3,842.62"]
 }
 
 test "a name that's taken is turned down, and a team that's in use stays" {

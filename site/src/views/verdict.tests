@@ -1,6 +1,6 @@
 import test_tabs { css, open_tab }
 import ../rules/samples { archive }
-import ../steps { enter, open_with, pick, text_of, total, usage }
+import ../steps { choose, enter, open_with, pick, text_of, total, usage }
 
 with test_tabs
 
@@ -41,8 +41,7 @@ test "each server takes an equal part of the row" {
 
 test "one copy of a silent feed is spoken of in the singular" {
   tab = open_tab("/")
-  tab.click("Sheet")
-  tab.click("Start a blank sheet")
+  choose(tab, "Start a blank sheet")
   tab.click("Add a feed")
   enter(tab, "Messages at its peak /h", "0")
   enter(tab, "Copies", "1")

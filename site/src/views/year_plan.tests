@@ -1,11 +1,10 @@
-import codec
-import test_tabs { BrowserTab, css, open_tab, wait }
+import test_tabs { BrowserTab, css, open_tab }
 import ../rules/example
 import ../rules/flow { Flow, Season }
 import ../rules/plan { Plan }
-import ../rules/samples { late_feed_and_filter, old_save, steady_feed }
+import ../rules/samples { late_feed_and_filter, save_before_plans, steady_feed }
 import ../steps {
-  choose, enter, open_file, open_with, pick, plan_column, plan_servers, teams_in, text_of, total,
+  enter, hand_over, open_as, open_with, pick, plan_column, plan_servers, teams_in, text_of, total,
 }
 
 with test_tabs
@@ -59,32 +58,18 @@ test "the plan starts in October, then keeps its servers, and Undo takes each ba
 
 test "the plan's settings survive a reload, a file and a link" {
   (keeps, expected) = each((false, "$25,144.69 of $71,680.00"), (true, "$34,104.69 of $80,640.00"))
-  (tab, other) = (open_tab("/"), open_tab("/", browser: "colleague"))
+  tab = open_tab("/")
   tab.type("First month", "October")
   if keeps { tab.click("Keep servers once added") }
   tab.reload()
   expect totals(tab) == expected
-  if each("file", "link") == "file" {
-    choose(tab, "Save to a file")
-    open_file(other, tab.downloads()[0].text())
-  } else {
-    choose(tab, "Copy a link to it")
-    other.visit("/#{tab.copied()?.cut('#').1 else ""}")
-  }
-
-  wait(1s)
+  other = hand_over(tab, each(:file, :link))
   expect totals(other) == expected and other.value("First month") == "october"
 }
 
 test "an older save, file or link has twelve months like its monthly bill" {
   tab = open_tab("/")
-  match each("save", "file", "link") {
-    "save" => tab.store(:local, "sheet", old_save)
-    "file" => open_file(tab, old_save)
-    else => tab.visit("/#sheet={codec.base64_url(old_save)}")
-  }
-
-  wait(1s)
+  open_as(tab, each(:save, :file, :link), save_before_plans)
   expect plan_servers(tab) == "9 9 9 9 9 9 9 9 9 9 9 9"
   expect plan_column(tab, "Bill")[..12].all(bill => bill == "$5,760.00")
   expect totals(tab) == "$23,008.56 of $69,120.00"
