@@ -2,10 +2,9 @@ import widgets/dialog
 import widgets/shortcuts { Command }
 import widgets/toasts
 import widgets/tooltips
-import ./presses
 import ./selection
 import ./state
-import ./undo_keys
+import ./typing
 import ./views/day_chart { DayChart }
 import ./views/flow_map { FlowMap }
 import ./views/line_items { LineItems }
@@ -20,8 +19,8 @@ import ./views/year_plan { YearPlan }
 type Shortcut = undo | redo | close_editor
 
 const commands = [
-  Command { id: Shortcut.undo, label: "Undo", keys: undo_keys.undo },
-  Command { id: Shortcut.redo, label: "Redo", keys: undo_keys.redo },
+  Command { id: Shortcut.undo, label: "Undo", keys: typing.undo_keys },
+  Command { id: Shortcut.redo, label: "Redo", keys: typing.redo_keys },
   Command { id: Shortcut.close_editor, label: "Close the editor", keys: "escape" },
 ]
 
@@ -36,17 +35,10 @@ fn run(shortcut: Shortcut) {
 view Page() {
   var listener = shortcuts.Listener()
 
-  // The shortcuts work in a field too. One that holds typing has kept the keys that it needs.
-  fn press(key: KeyEvent) {
-    if @listener.press(KeyEvent { ..key, in_text_field: false }, commands) is some(shortcut) {
-      run(shortcut)
-    }
-  }
-
   <div
     class="page"
-    on.keydown={press(event)}
-    on.mousedown={await presses.leave_field_at_release(event)}
+    on.keydown={if @listener.press(typing.as_shortcut(event), commands) is some(id) { run(id) }}
+    on.mousedown={await typing.leave_field_at_release(event)}
   >
     <TopBar/>
     <main>

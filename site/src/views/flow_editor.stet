@@ -1,4 +1,4 @@
-// Edits the selected flow. Each change takes effect at once.
+// Edits the selected flow. A choice takes effect at once, and typing when typing.stet says.
 import icons { Icon }
 import ../rules/flow { Flow }
 import ../selection { update }

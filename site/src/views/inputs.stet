@@ -1,4 +1,4 @@
-// Fields that take effect at Enter or when they're left, so that half a number is never saved.
+// Fields that read a number or a name, or say why they can't. typing.stet says when they do so.
 // No field has type="number", since a browser drops its letters, and would take 1.2k for 1.2.
 import browser
 import unicode
@@ -6,27 +6,8 @@ import widgets/toasts
 import ../rules/flow { Hundredths, Name, max_name_length }
 import ../typed_count
 import ../typed_decimal
-import ../undo_keys
+import ../typing { SettingInput }
 import ../words
-
-// It doesn't wait for `change`, which Chromium leaves out if the entry is one that Undo took away.
-view Entry(text: Str, on.enter: Text, ...input) {
-  // This is none unless the field holds typing that hasn't taken effect.
-  var typed: Text? = none
-
-  fn finish() {
-    if @typed.take() is some(entry) { on.enter(entry) }
-  }
-
-  <input
-    value={@typed else text}
-    on.input={@typed = if value == text { none } else { value }}
-    on.keydown={if @typed is not none and undo_keys.intercept(event) { @typed = none }}
-    on.keydown.enter={finish()}
-    on.blur={finish()}
-    ...
-  />
-}
 
 view Field(label: Str, unit: Str = "", children: view()) {
   <label>
@@ -62,7 +43,7 @@ pub view CountField(
   }
 
   <Field label={label} unit={unit}>
-    <Entry inputmode="numeric" text={words.count(count)} on.enter={enter(value)}/>
+    <SettingInput inputmode="numeric" saved={words.count(count)} on.enter={enter(value)}/>
   </Field>
 }
 
@@ -91,9 +72,9 @@ pub view DecimalField(
 
   // A phone's decimal keypad may have no minus sign.
   <Field label={label} unit={unit}>
-    <Entry
+    <SettingInput
       inputmode={if least < 0 { "text" } else { "decimal" }}
-      text="{amount}"
+      saved="{amount}"
       on.enter={enter(value)}
     />
   </Field>
@@ -108,7 +89,7 @@ pub view NameInput(text: Str, on.rename: Name, ...input) {
     on.rename(name)
   }
 
-  <Entry maxlength={max_name_length} text={text} on.enter={rename(value)} .../>
+  <SettingInput maxlength={max_name_length} saved={text} on.enter={rename(value)} .../>
 }
 
 pub view Switch(label: Str, is_on: Bool, on.flip: Bool) {

@@ -5,4 +5,4 @@
 .sketch-hint { display: block; margin-bottom: 0.5rem; color: var(--muted-foreground); }
 
 .tools { display: grid; grid-template-columns: 1fr auto auto; gap: 0.375rem; }
-textarea { width: 100%; font-size: 0.8125rem; }
+.rates { width: 100%; font-size: 0.8125rem; }

@@ -1,12 +1,11 @@
 // Shapes a feed's day: by a pattern, by drawing it, or by typing each hour's rate.
 import icons { Icon }
 import widgets/toasts
-import ../presses { leave_field }
 import ../rules/profile { Pattern, Profile, shape_of }
 import ../state
 import ../stroke { Point, Stroke, chart_top }
 import ../typed_count
-import ../undo_keys
+import ../typing { PasteBox, Typing, leave_field }
 import ../words
 import ./parts { HourAxis, percent_of }
 
@@ -111,45 +110,33 @@ fn point_of(event: PointerEvent) -> Point {
 }
 
 view TypedRates(profile: Profile, on.edit: Profile) {
-  // Typing that hasn't taken effect. If it can't be read it stays, since it's a lot to type again.
-  var typed: Text? = none
-  var is_turned_down = false
+  var typing = Typing()
   live saved = profile.rates().map(rate => words.count(rate)).join("  ")
-
-  fn forget() {
-    @typed = none
-    @is_turned_down = false
-  }
 
   fn enter(text: Str) {
     rates = typed_count.parse_rates(text) else {
-      @is_turned_down = true
+      // They stay in the box, since they're a lot to type again.
+      @typing.turn_down()
 
       // The click that left the field may also close the editor, and hide what's written under it.
       return toasts.show("The hourly rates weren't changed. {rates_advice}", kind: :warning)
     }
 
-    forget()
+    @typing.clear()
     on.edit(Profile.of(rates))
-  }
-
-  task forget_unread {
-    restart on @saved
-
-    if @is_turned_down { forget() }
   }
 
   <details>
     <summary>"Type or paste each hour's rate"</summary>
-    <textarea
+    <PasteBox
+      class="rates"
+      typing={edit @typing}
+      saved={@saved}
       aria-label="Hourly rates from midnight"
-      value={@typed else @saved}
-      on.input={if value == @saved { forget() } else { @typed = value }}
-      on.keydown={if @typed is not none and undo_keys.intercept(event) { forget() }}
-      on.blur={if @typed is some(text) { enter(text) }}
-    ></textarea>
+      on.enter={enter(value)}
+    />
     // It's always there, since appearing would move a button out from under the pointer.
-    <small class={if @is_turned_down { "danger" } else { "muted" }}>
+    <small class={if @typing.is_turned_down { "danger" } else { "muted" }}>
       {rates_advice}
     </small>
   </details>

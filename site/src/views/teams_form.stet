@@ -3,7 +3,7 @@ import icons { Icon }
 import unicode
 import ../rules/flow { Name, max_name_length }
 import ../state { change }
-import ../undo_keys
+import ../typing { Typing, TypingInput }
 import ./inputs { NameInput }
 import ./parts { TeamName }
 
@@ -35,21 +35,21 @@ view TeamRow(team: Size, name: Str) {
 }
 
 view NewTeamForm() {
-  var typed = ""
+  var typing = Typing()
+  live typed = @typing.text else ""
 
   fn add() {
     name = Name.of(unicode.trim(@typed)) else return
-    if change(sheet => sheet.add_team(name)) { @typed = "" }
+    if change(sheet => sheet.add_team(name)) { @typing.clear() }
   }
 
   <form class="team-row" on.submit={add()}>
     <TeamName team={state.sheet.teams.size} name=""/>
-    <input
+    <TypingInput
+      typing={edit @typing}
       aria-label="New team"
       placeholder="New team"
       maxlength={max_name_length}
-      value={edit @typed}
-      on.keydown={if @typed != "" and undo_keys.intercept(event) { @typed = "" }}
     />
     <button disabled={@typed.is_blank()}>"Add team"</button>
   </form>
