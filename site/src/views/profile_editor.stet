@@ -11,6 +11,10 @@ import ./parts { HourAxis, percent_of }
 
 const rates_advice = "Give 24 whole numbers of up to 10 billion, one for each hour from midnight."
 
+// A finger that sets off to scroll goes a few pixels before the browser takes it. That's less than
+// an hour's width sideways, but it may cross from one hour into the next.
+const most_hours_in_a_scroll = 2
+
 pub view ProfileEditor(profile: Profile, on.edit: Profile) {
   live pattern: Pattern? = Pattern.all.first_where(choice => shape_of(choice) == profile.shape)
 
@@ -53,22 +57,23 @@ view Sketch(profile: Profile, on.edit: Profile) {
   var is_let_go = false
   live rates = (@stroke?.drawn_on(profile) else profile).rates()
   live top = chart_top(profile.peak)
+  live is_surely_a_drawing =
+    @is_let_go or (@stroke is some(drawn) and drawn.hours_touched() > most_hours_in_a_scroll)
 
-  fn extend(point: Point) {
-    if edit @stroke is some(drawn) {
-      drawn.move_to(point)
+  // A finger, unlike a mouse, leaves the cursor in its field. A drawing goes on the day that was
+  // typed, but a scroll leaves the typing waiting.
+  task apply_typing {
+    run while @is_surely_a_drawing
+    restart on @stroke, @is_let_go
 
-      // By now it's surely a drawing, which should be shown on the day that was typed.
-      if drawn.hours_touched() > 2 { leave_field() }
-    }
+    leave_field()
   }
 
-  // A finger, unlike a mouse, leaves the cursor in its field. This is a task since a handler would
-  // keep the `profile` that it began with, from before the typing took effect.
+  // This is a task since a handler would keep the `profile` that it began with, from before the
+  // typing took effect.
   task finish {
     run while @is_let_go
 
-    leave_field()
     await next_draw()
     @is_let_go = false
     if @stroke.take() is some(drawn) { on.edit(drawn.drawn_on(profile)) }
@@ -87,7 +92,7 @@ view Sketch(profile: Profile, on.edit: Profile) {
       role="img"
       aria-label="Messages in each hour"
       on.pointerdown={if event.button == 0 { @stroke = Stroke(point_of(event)) }}
-      on.pointermove={extend(point_of(event))}
+      on.pointermove={if edit @stroke is some(drawn) { drawn.move_to(point_of(event)) }}
       on.pointerup={@is_let_go = @stroke is not none}
       on.pointercancel={@stroke = none}
     >

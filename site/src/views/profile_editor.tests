@@ -71,6 +71,16 @@ test "rates that can't be read aren't dropped in silence by Done" {
   expect text_of(tab, ".toasts").contains("The hourly rates weren't changed.")
 }
 
+test "rates that were turned down give way when the day is changed some other way" {
+  tab = open_feed(open_tab("/"))
+  tab.type(rates_field, "1 2 3")
+  enter(tab, "Days kept", "30")
+  expect rates(tab) == ["1", "2", "3"] and tab.count(css("details .danger")) == 1
+  tab.type("Daily pattern", "Steady")
+  expect rates(tab) == List<Text>.filled(24, "72,000,000")
+    and tab.count(css("details .danger")) == 0
+}
+
 test "pasted rates are scaled when the peak is lowered" {
   tab = open_feed(open_tab("/"))
   tab.type(rates_field, "1m\n".repeat(23) + "2m")
@@ -169,6 +179,16 @@ test "whatever is typed takes effect first, and a drawing is its own step, of on
   expect saved(tab) == typed_sheet
   tab.click(undo)
   expect tab.is_disabled(undo)
+}
+
+test "typing waits while a finger has touched two hours, and takes effect at the third" {
+  tab = open_touch_screen(1180, 820, "Truck pings")
+  tab.type("Days kept", "30")
+  touch(tab, 1.6, 50.0)
+  tab.finger_move(css(".sketch"), middle_of(tab, 3.4), 50.0)
+  expect text_of(tab, ".sketch-hint").ends_with("at 03:00") and total(tab) == example_total
+  tab.finger_move(css(".sketch"), middle_of(tab, 4.0), 50.0)
+  expect total(tab) == "18 servers · $11,520.00" and not tab.is_focused("Days kept")
 }
 
 test "a change that comes in the middle of a drag stays, in the hours that it doesn't touch" {
