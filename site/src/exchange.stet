@@ -6,7 +6,7 @@ import ./plan_statement { Period }
 import ./rules/flow { Name }
 import ./rules/sheet { Sheet, max_teams }
 import ./rules/units { Bytes, gigabyte }
-import ./statement { Entry }
+import ./statement { Row }
 
 const link_prefix = "sheet="
 
@@ -39,19 +39,19 @@ fn plain_dollars(cents: i128) -> Text {
 }
 
 // The subtotals are left out, so that the rows above the last one add up to it.
-pub fn bill_csv(entries: [Entry], has_proposal: Bool) -> Text {
+pub fn bill_csv(rows: [Row]) -> Text {
   var writer = csv.Writer.for_people(',')
   var headings: List<Text> = ["Charged to", "Storage", "Traffic", "A month"]
-  if has_proposal { headings.push("Proposal adds") }
+  if statement.shows_proposal(rows) { headings.push("Proposal adds") }
   writer.write_row(headings)
-  for entry in entries {
-    if entry.role is :subtotal { continue }
-    writer.write_cell(entry.name)
-    for cents in [entry.charge.storage, entry.charge.traffic, entry.charge.total()] {
+  for row in rows {
+    if row.role is :subtotal { continue }
+    writer.write_cell(row.name)
+    for cents in [row.charge.storage, row.charge.traffic, row.charge.total()] {
       writer.write_cell(plain_dollars(cents))
     }
 
-    if has_proposal { writer.write_cell(plain_dollars(entry.change)) }
+    if row.proposal_adds is some(cents) { writer.write_cell(plain_dollars(cents)) }
     writer.end_row()
   }
 
@@ -69,7 +69,7 @@ fn plain_gigabytes(bytes: Bytes) -> Text {
 expect plain_gigabytes(0) == "0" and plain_gigabytes(10_000_000_000) == "10"
 expect plain_gigabytes(1) == "0.000000001" and plain_gigabytes(20_050_000_000) == "20.05"
 
-pub fn plan_csv(periods: [Period], teams: [Name], has_proposal: Bool) -> Text {
+pub fn plan_csv(periods: [Period], teams: [Name]) -> Text {
   var writer = csv.Writer.for_people(',')
   for heading in ["Month", "Servers", "What sets the count", "Storage (GB)"] {
     writer.write_cell(heading)
@@ -77,7 +77,7 @@ pub fn plan_csv(periods: [Period], teams: [Name], has_proposal: Bool) -> Text {
 
   for team in teams { writer.write_cell(team) }
   for heading in ["Idle capacity", "Bill"] { writer.write_cell(heading) }
-  if has_proposal { writer.write_cell("Proposal adds") }
+  if plan_statement.shows_proposal(periods) { writer.write_cell("Proposal adds") }
   writer.end_row()
 
   for period in periods {
@@ -87,7 +87,7 @@ pub fn plan_csv(periods: [Period], teams: [Name], has_proposal: Bool) -> Text {
     }
 
     for cents in period.teams + [period.idle, period.bill] { cells.push(plain_dollars(cents)) }
-    if has_proposal { cells.push(plain_dollars(period.change)) }
+    if period.proposal_adds is some(cents) { cells.push(plain_dollars(cents)) }
     writer.write_row(cells)
   }
 

@@ -5,55 +5,58 @@ import ./rules/units { Bytes, Cents, Servers }
 
 pub data Capacity { servers: Servers, cause: Text, stored: Bytes }
 
-// The year has no `capacity`. `change` is how many cents the proposal adds to the bill.
+// The year has no `capacity`. `proposal_adds` is in cents, and is none if nothing is proposed.
 pub data Period {
   name: Text,
   capacity: Capacity?,
   teams: List<Cents>,
   idle: Cents,
   bill: Cents,
-  change: i128,
+  proposal_adds: i128?,
 }
 
 pub Period is fields.Fields
 
-fn Period.of(name: Text, capacity: Capacity?, costs: Costs, without: Costs) -> Period {
+fn Period.of(name: Text, capacity: Capacity?, costs: Costs, todays_bill: Cents?) -> Period {
   Period {
     name,
     capacity,
     teams: costs.teams,
     idle: costs.idle,
     bill: costs.bill,
-    change: costs.bill - without.bill,
+    proposal_adds: todays_bill.map(cents => costs.bill - cents),
   }
 }
 
-spec fn lists(row: Period, costs: Costs, without: Costs) -> Bool {
-  row.teams == costs.teams
-    and row.idle == costs.idle
-    and row.bill == costs.bill
-    and row.change == costs.bill - without.bill
+spec fn lists(row: Period, costs: Costs, today: Costs?) -> Bool {
+  row.teams == costs.teams and row.idle == costs.idle and row.bill == costs.bill and match today {
+    some(without) => row.proposal_adds == costs.bill - without.bill
+    none => row.proposal_adds is none
+  }
 }
 
-// `without` is the plan without the proposal, or the same plan if there's none.
-pub fn periods(plan: Plan, without: Plan) -> List<Period> {
+// `today` is the plan without the proposal, or none if nothing is proposed.
+pub fn periods(plan: Plan, today: Plan?) -> List<Period> {
   claim result.size == plan.months.size + 1
   claim every place, month in plan.months {
-    lists(result[place], month.costs, without.months[place].costs)
+    lists(result[place], month.costs, today?.months[place].costs)
       and result[place].capacity?.servers == month.servers
       and result[place].capacity?.stored == month.needs.demand.stored
   }
 
-  claim lists(result[plan.months.size], plan.year, without.year)
+  claim lists(result[plan.months.size], plan.year, today?.year)
 
   var rows = List<Period>()
   for place, month in plan.months {
-    rows.push(
-      Period.of(month.month.label, capacity_of(month), month.costs, without.months[place].costs)
-    )
+    todays_bill = today?.months[place].costs.bill
+    rows.push(Period.of(month.month.label, capacity_of(month), month.costs, todays_bill))
   }
 
-  rows + [Period.of("Year", none, plan.year, without.year)]
+  rows + [Period.of("Year", none, plan.year, today?.year.bill)]
+}
+
+pub fn shows_proposal(periods: [Period]) -> Bool {
+  periods.any(period => period.proposal_adds is not none)
 }
 
 fn capacity_of(month: PlannedMonth) -> Capacity {

@@ -23,12 +23,12 @@ live store = storage.slot("sheet", example.parcel_network(), on.outside_change: 
 pub live sheet = @store.value
 pub live figures = Estimate.of(@sheet)
 pub live proposal = Proposal.of(@sheet, @figures)
-pub live bill_entries = statement.entries(@sheet.teams, @figures.bill, @proposal?.today.bill)
+pub live bill_rows = statement.bill_rows(@sheet.teams, @figures.bill, @proposal?.today.bill)
 pub live starts = schedule.starts_of(@sheet)
 pub live plan = Plan.of(@sheet)
 
 pub live plan_periods =
-  @plan.map(year => plan_statement.periods(year, plan_without_proposal(@sheet) else year))
+  @plan.map(year => plan_statement.periods(year, plan_without_proposal(@sheet)))
 
 pub live is_save_unreadable = @store.is_unreadable
 pub live can_undo = @history.can_undo()

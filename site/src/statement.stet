@@ -5,13 +5,13 @@ import ./rules/flow { Name }
 
 pub type Role = team(Size) | idle | subtotal | total
 
-// `change` is how many cents the proposal adds to the charge.
-pub data Entry { name: Text, role: Role, charge: Charge, change: i128 = 0 }
+// `proposal_adds` is in cents. It's none if nothing is proposed, and 0 if a proposal adds nothing.
+pub data Row { name: Text, role: Role, charge: Charge, proposal_adds: i128? = none }
 
-pub Entry is fields.Fields
+pub Row is fields.Fields
 
 // Each team has a row under its own name, and the five rows below them come from the same bill.
-spec fn lists(rows: [Entry], teams: [Name], bill: Bill) -> Bool {
+spec fn lists(rows: [Row], teams: [Name], bill: Bill) -> Bool {
   count = bill.teams.size
   rows.size == count + 5
     and (every team, charge in bill.teams {
@@ -26,8 +26,8 @@ spec fn lists(rows: [Entry], teams: [Name], bill: Bill) -> Bool {
     and rows[count + 4].charge == bill.whole()
 }
 
-// `today` is the bill without the proposal, if there is one.
-pub fn entries(teams: [Name], bill: Bill, today: Bill?) -> List<Entry> {
+// `today` is the bill without the proposal, or none if nothing is proposed.
+pub fn bill_rows(teams: [Name], bill: Bill, today: Bill?) -> List<Row> {
   claim lists(result, teams, bill)
 
   // What's printed adds up: the rows of teams and of idle capacity come to the bill.
@@ -39,28 +39,30 @@ pub fn entries(teams: [Name], bill: Bill, today: Bill?) -> List<Entry> {
 
   var rows = rows_of(teams, bill)
   for at, earlier in rows_of(teams, today else return rows) {
-    rows[at].change = rows[at].charge.total() - earlier.charge.total()
+    rows[at].proposal_adds = rows[at].charge.total() - earlier.charge.total()
   }
 
   rows
 }
 
-fn rows_of(teams: [Name], bill: Bill) -> List<Entry> {
-  var rows = List<Entry>()
+pub fn shows_proposal(rows: [Row]) -> Bool { rows.any(row => row.proposal_adds is not none) }
+
+fn rows_of(teams: [Name], bill: Bill) -> List<Row> {
+  var rows = List<Row>()
   for team, charge in bill.teams {
-    rows.push(Entry { name: teams[team], role: :team(team), charge })
+    rows.push(Row { name: teams[team], role: :team(team), charge })
   }
 
   rows + [
-    Entry { name: "Team charges", role: :subtotal, charge: bill.charged() },
-    Entry { name: "Spare servers", role: :idle, charge: bill.spares },
-    Entry { name: "Unused room", role: :idle, charge: bill.unused },
-    Entry { name: "Idle capacity", role: :subtotal, charge: bill.idle() },
-    Entry { name: "Monthly bill", role: :total, charge: bill.whole() },
+    Row { name: "Team charges", role: :subtotal, charge: bill.charged() },
+    Row { name: "Spare servers", role: :idle, charge: bill.spares },
+    Row { name: "Unused room", role: :idle, charge: bill.unused },
+    Row { name: "Idle capacity", role: :subtotal, charge: bill.idle() },
+    Row { name: "Monthly bill", role: :total, charge: bill.whole() },
   ]
 }
 
 // A team may have the same name as one of the other rows.
-pub fn Entry.id(self) -> Text {
+pub fn Row.id(self) -> Text {
   if @role is :team(team) { "{team}" } else { @name }
 }

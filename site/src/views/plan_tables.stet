@@ -22,7 +22,7 @@ fn number_column(field: Str, label: Str) -> Column {
 }
 
 view MonthTable(periods: List<Period>) {
-  live columns = month_columns()
+  live columns = month_columns(periods)
   live table = data_table.table(periods, period => period.name, @columns)
 
   <data_table.Table id="plan-months" class="pin-first" table={@table} label="The plan by month">
@@ -30,7 +30,7 @@ view MonthTable(periods: List<Period>) {
   </data_table.Table>
 }
 
-fn month_columns() -> List<Column> {
+fn month_columns(periods: [Period]) -> List<Column> {
   var columns: List<Column> = [
     column("name", "Month", sortable: false),
     number_column("servers", "Servers"),
@@ -40,7 +40,7 @@ fn month_columns() -> List<Column> {
     number_column("idle", "Idle capacity"),
     column("bill", "Bill", numeric: true, cell_class: "card-top", has_data: false),
   ]
-  if state.proposal is not none { columns.push(number_column("change", "Proposal adds")) }
+  if plan_statement.shows_proposal(periods) { columns.push(number_column("adds", "Proposal adds")) }
 
   columns
 }
@@ -53,7 +53,9 @@ view MonthCell(period: Period, field: Str) {
     "stored" => if period.capacity is some(capacity) { "{words.bytes(capacity.stored)}" }
     "teams" => "{words.dollars(period.teams.sum())}"
     "idle" => "{words.dollars(period.idle)}"
-    "change" => <span class="adds">{words.dollars_change(period.change)}</span>
+    "adds" => if period.proposal_adds is some(cents) {
+      <span class="adds">{words.dollars_change(cents)}</span>
+    }
     else => "{words.dollars(period.bill)}"
   }
 }

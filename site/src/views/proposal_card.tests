@@ -10,7 +10,7 @@ test "the example's proposal is priced with the reader that depends on it" {
   expect text_of(tab, ".effect")
     == "It takes the cluster from 7 to 9 servers. The busiest hour moves from 17:00 to 16:00."
   expect text_of(tab, "#proposal dd") == "+$1,532.22 | −$284.31 | +$32.09"
-  expect text_of(tab, "#bill .change")
+  expect text_of(tab, "#bill .adds")
     == "−$146.63 | +$918.95 | −$204.82 | +$680.41 | +$1,247.91 | $0.00 | +$32.09 | +$32.09 | +$1,280.00"
 }
 
@@ -26,7 +26,7 @@ test "removing the proposal leaves the bill that it was compared with" {
 test "after approval, a small feed is paid for out of idle capacity" {
   tab = open_tab("/")
   tab.double_click("Approve")
-  expect total(tab) == example_total and tab.count(css(".proposed, .change")) == 0
+  expect total(tab) == example_total and tab.count(css(".proposed, .adds")) == 0
   tab.click("Propose a feed")
   enter(tab, "Days kept", "1")
   expect text_of(tab, ".answer") == "$0.00 a month"
@@ -55,7 +55,7 @@ test "nothing stays proposed after approval" {
   tab.click("Only proposed")
   tab.click("Approve")
   expect text_of(tab, "#proposal h2") == "What would one more feed cost?"
-  expect total(tab) == example_total and tab.count(css(".proposed, .change")) == 0
+  expect total(tab) == example_total and tab.count(css(".proposed, .adds")) == 0
 }
 
 test "a reader of a proposed stream can't be running yet" {

@@ -123,13 +123,13 @@ fn download_sheet() {
 }
 
 fn download_bill() {
-  bill = exchange.bill_csv(state.bill_entries, state.proposal is not none)
+  bill = exchange.bill_csv(state.bill_rows)
   Files.download(File([bill], "{state.sheet.title} bill.csv"))
 }
 
 fn download_plan() {
   periods = state.plan_periods
     else return toasts.show("The plan has no figures, since a peak is too high.", kind: :warning)
-  plan = exchange.plan_csv(periods, state.sheet.teams, state.proposal is not none)
+  plan = exchange.plan_csv(periods, state.sheet.teams)
   Files.download(File([plan], "{state.sheet.title} plan.csv"))
 }

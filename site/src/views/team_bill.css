@@ -1,5 +1,5 @@
 .idle { --team: repeating-linear-gradient(135deg, var(--input) 0 1.5px, var(--secondary) 1.5px 4px); }
-.change { color: var(--highlight); }
+.adds { color: var(--highlight); }
 #typed-figures { margin-block: 0.25rem 0.375rem; color: var(--foreground); font-weight: 500; }
 #busy-hours { margin-top: 0.375rem; }
 

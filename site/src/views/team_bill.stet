@@ -4,14 +4,14 @@ import extra/data_table { Column, column }
 import ../rules/busy_hours { busy_percent }
 import ../rules/schedule
 import ../state
-import ../statement { Entry }
+import ../statement { Row }
 import ../words
 import ./parts { TeamName, color_of, percent_of }
 
 pub view TeamBill() {
   live columns = bill_columns()
-  live one_page = data_table.Query { page_size: state.bill_entries.size }
-  live table = data_table.table(state.bill_entries, entry => entry.id(), @columns, @one_page)
+  live one_page = data_table.Query { page_size: state.bill_rows.size }
+  live table = data_table.table(state.bill_rows, row => row.id(), @columns, @one_page)
 
   <section id="bill" class="panel" aria-label="Monthly bill">
     <header>
@@ -32,7 +32,7 @@ pub view TeamBill() {
       </button>
     </header>
     <data_table.Table table={@table} label="Charges by team">
-      view cell(entry, field) { <Cell entry={entry} field={field}/> }
+      view cell(row, field) { <Cell row={row} field={field}/> }
     </data_table.Table>
   </section>
 }
@@ -45,8 +45,8 @@ fn bill_columns() -> List<Column> {
     column("traffic", "Traffic", numeric: true, has_data: false),
     column("total", "A month", numeric: true, cell_class: "card-top", has_data: false),
   ]
-  if state.proposal is not none {
-    columns.push(column("change", "Proposal adds", numeric: true, has_data: false))
+  if statement.shows_proposal(state.bill_rows) {
+    columns.push(column("adds", "Proposal adds", numeric: true, has_data: false))
   }
 
   columns
@@ -76,32 +76,34 @@ fn describe_busy_hours() -> Text {
   "{named} An hour weighs 1 for each point that its traffic is above {busy_percent}% of the busiest hour's, and each stream and reader is charged for the weighted average of its own traffic."
 }
 
-view Cell(entry: Entry, field: Str) {
+view Cell(row: Row, field: Str) {
   match field {
-    "name" => match entry.role {
-      :team(team) => <TeamName team={team} name={entry.name}/>
-      :idle => <span class="team-name idle">{entry.name}</span>
-      :subtotal => <span class="subtotal">{entry.name}</span>
-      :total => <span class="grand-total">{entry.name}</span>
+    "name" => match row.role {
+      :team(team) => <TeamName team={team} name={row.name}/>
+      :idle => <span class="team-name idle">{row.name}</span>
+      :subtotal => <span class="subtotal">{row.name}</span>
+      :total => <span class="grand-total">{row.name}</span>
     }
-    "share" => <Share entry={entry}/>
-    "storage" => "{words.dollars(entry.charge.storage)}"
-    "traffic" => "{words.dollars(entry.charge.traffic)}"
-    "change" => <span class="change">{words.dollars_change(entry.change)}</span>
-    else => <span class="amount">{words.dollars(entry.charge.total())}</span>
+    "share" => <Share row={row}/>
+    "storage" => "{words.dollars(row.charge.storage)}"
+    "traffic" => "{words.dollars(row.charge.traffic)}"
+    "adds" => if row.proposal_adds is some(cents) {
+      <span class="adds">{words.dollars_change(cents)}</span>
+    }
+    else => <span class="amount">{words.dollars(row.charge.total())}</span>
   }
 }
 
-view Share(entry: Entry) {
-  percent = percent_of(entry.charge.total(), state.figures.bill.total, places: 1)
+view Share(row: Row) {
+  percent = percent_of(row.charge.total(), state.figures.bill.total, places: 1)
 
   <span class="share">
     <span>"{percent.to_fixed(1)}%"</span>
     <span>
-      if entry.role is :team(team) {
+      if row.role is :team(team) {
         <i class="team-{color_of(team)}" style.width="{percent}%"></i>
       }
-      if entry.role is :idle { <i class="idle" style.width="{percent}%"></i> }
+      if row.role is :idle { <i class="idle" style.width="{percent}%"></i> }
     </span>
   </span>
 }
