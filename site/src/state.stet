@@ -34,7 +34,8 @@ pub live is_save_unreadable = @store.is_unreadable
 pub live can_undo = @history.can_undo()
 pub live can_redo = @history.can_redo()
 
-pub fn is_proposed(id: Int) -> Bool {
+// Whether the flow is marked as proposed, or depends on one that is.
+pub fn is_in_proposal(id: Int) -> Bool {
   @proposal is some(proposal) and proposal.flows.any(flow => flow.id == id)
 }
 

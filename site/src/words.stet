@@ -15,7 +15,7 @@ pub fn dollars(cents: i128) -> Text {
   if cents < 0 { "−${hundredths(-cents)}" } else { "${hundredths(cents)}" }
 }
 
-pub fn dollars_change(cents: i128) -> Text {
+pub fn signed_dollars(cents: i128) -> Text {
   if cents > 0 { "+{dollars(cents)}" } else { dollars(cents) }
 }
 

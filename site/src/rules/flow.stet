@@ -79,6 +79,7 @@ pub data Flow {
   name: Name,
   team: Size,
   kind: Kind,
+  // Its own "Only proposed" mark. A proposal also has whatever depends on a marked flow.
   is_proposed: Bool = false,
   start: Month? = none,
   sharing: Sharing? = none,

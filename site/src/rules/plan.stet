@@ -153,6 +153,6 @@ pub fn plan_year(sheet: Sheet) -> Plan {
 }
 
 // The servers to add in a month, which is negative if some can go.
-pub fn Plan.change_in(self, place: Place) -> i128 {
+pub fn Plan.servers_to_add(self, place: Place) -> i128 {
   if place == 0 { 0 } else { @months[place].servers - @months[place - 1].servers }
 }

@@ -6,16 +6,16 @@ import ./plan { Plan }
 import ./sheet { Sheet, has_id, has_lost_source }
 
 // `flows` has those that are marked as proposed, and all that depend on them. The amounts are in
-// cents, and a change is negative where something falls.
+// cents, and what it adds is negative where something falls.
 pub type Proposal {
   pub readonly flows: List<Flow>,
   pub readonly today: Estimate,
   pub readonly own_charges: i128,
-  pub readonly others_change: i128,
-  pub readonly idle_change: i128,
-  pub readonly bill_change: i128,
+  pub readonly adds_to_others: i128,
+  pub readonly adds_to_idle: i128,
+  pub readonly adds_to_bill: i128,
 }
-  claim @own_charges + @others_change + @idle_change == @bill_change
+  claim @own_charges + @adds_to_others + @adds_to_idle == @adds_to_bill
 
 // The sheet as it runs today.
 fn running_part(sheet: Sheet) -> Sheet {
@@ -60,10 +60,10 @@ pub fn Proposal.of(sheet: Sheet, proposed: Estimate) -> Proposal? {
       == charges_beyond(running_part(sheet).flows, sheet.flows, proposed.bill.lines)
   }
 
-  // With these two, the type's claim leaves only one value for the change in the others' charges.
+  // With these two, the type's claim leaves only one value for what it adds to the others' charges.
   claim if result is some(proposal) {
-    proposal.bill_change == proposed.bill.total - proposal.today.bill.total
-      and proposal.idle_change == idle_cents(proposed.bill) - idle_cents(proposal.today.bill)
+    proposal.adds_to_bill == proposed.bill.total - proposal.today.bill.total
+      and proposal.adds_to_idle == idle_cents(proposed.bill) - idle_cents(proposal.today.bill)
   }
 
   if not sheet.flows.any(flow => flow.is_proposed) { return none }
@@ -80,9 +80,9 @@ pub fn Proposal.of(sheet: Sheet, proposed: Estimate) -> Proposal? {
   Proposal {
     flows,
     own_charges,
-    others_change: proposed.bill.charged().total() - own_charges - today.bill.charged().total(),
-    idle_change: proposed.bill.idle().total() - today.bill.idle().total(),
-    bill_change: proposed.bill.total - today.bill.total,
+    adds_to_others: proposed.bill.charged().total() - own_charges - today.bill.charged().total(),
+    adds_to_idle: proposed.bill.idle().total() - today.bill.idle().total(),
+    adds_to_bill: proposed.bill.total - today.bill.total,
     today,
   }
 }

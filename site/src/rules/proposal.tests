@@ -29,13 +29,13 @@ test "today's bill goes by today's own busy hours" {
 
 test "a batch that runs outside the busy hours changes no other charge" {
   proposal = proposing([5]) else panic("a flow is marked")
-  expect (proposal.own_charges, proposal.others_change) == (0, 0)
+  expect (proposal.own_charges, proposal.adds_to_others) == (0, 0)
 }
 
 test "when every feed is proposed, today has only the spares" {
   proposal = proposing([1, 6, 10]) else panic("a flow is marked")
   expect (proposal.flows.size, proposal.today.sizing.total) == (11, 2)
-  expect (proposal.own_charges, proposal.others_change, proposal.idle_change)
+  expect (proposal.own_charges, proposal.adds_to_others, proposal.adds_to_idle)
     == (3842_62, 0, 637_38)
 }
 
@@ -44,8 +44,8 @@ test "a proposal never lowers the bill, and leaves others alone if the weights s
   second: ExampleId,
 ) {
   proposal = proposing([first, second]) else panic("a flow is marked")
-  expect proposal.bill_change >= 0
+  expect proposal.adds_to_bill >= 0
   if proposal.today.bill.weights == Estimate.of(example.parcel_network()).bill.weights {
-    expect proposal.others_change == 0
+    expect proposal.adds_to_others == 0
   }
 }

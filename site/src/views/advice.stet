@@ -22,7 +22,7 @@ pub view GrowthSteps(flow: Flow, feed: Feed) {
       <div>
         <dt>{growth.label}</dt>
         <dd>{words.servers(servers)}</dd>
-        <dd>{words.dollars_change(extra_servers * state.sheet.cluster.server_price())}</dd>
+        <dd>{words.signed_dollars(extra_servers * state.sheet.cluster.server_price())}</dd>
       </div>
     }
   </dl>

@@ -22,7 +22,7 @@ pub view FlowEditor(flow: Flow, at: Size) {
       <button class="small" on.click={selection.close()}>"Done"</button>
     </header>
     <Usage at={at} is_stream={flow.is_stream()}/>
-    if flow.source() is some(source) and state.is_proposed(source) {
+    if flow.source() is some(source) and state.is_in_proposal(source) {
       <small>"This is proposed, because its source is."</small>
     } else {
       <Switch

@@ -74,7 +74,7 @@ view Card(place: Place) {
   <button
     id="flow-{flow.id}"
     class="plain flow-card team-{color_of(flow.team)}"
-    class.proposed={state.is_proposed(flow.id)}
+    class.proposed={state.is_in_proposal(flow.id)}
     aria-current={selection.position == place.at}
     data-tip="{flow.name} · {state.sheet.teams[flow.team]}"
     on.click={selection.select(flow.id)}
@@ -87,6 +87,6 @@ view Card(place: Place) {
     <b>{flow.name}</b>
     <span class="charge">{words.dollars(state.figures.bill.lines[place.at].charge.total())}</span>
     <small>{words.summary(flow.kind)}</small>
-    if state.is_proposed(flow.id) { <span class="tag">"Proposed"</span> }
+    if state.is_in_proposal(flow.id) { <span class="tag">"Proposed"</span> }
   </button>
 }

@@ -70,7 +70,7 @@ view Cell(row: Item, field: Str) {
   match field {
     "name" => {
       "{row.name}"
-      if state.is_proposed(state.sheet.flows[row.at].id) {
+      if state.is_in_proposal(state.sheet.flows[row.at].id) {
         " "
         <span class="badge">"Proposed"</span>
       }

@@ -21,7 +21,7 @@ pub view PlanChart(plan: Plan) {
         <div class="track">
           <span
             class="bar"
-            class.added={plan.change_in(place) > 0}
+            class.added={plan.servers_to_add(place) > 0}
             style.height="{percent_of(month.servers, top)}%"
           >
             if top <= max_labeled { <b>{words.count(month.servers)}</b> }
@@ -36,10 +36,10 @@ pub view PlanChart(plan: Plan) {
 fn describe_steps(plan: Plan) -> Text {
   var added = List<Text>(), freed = List<Text>()
   for place, month in plan.months {
-    change = plan.change_in(place)
-    step = "{words.count(change.abs())} in {month.month.label}"
-    if change > 0 { added.push(step) }
-    if change < 0 { freed.push(step) }
+    to_add = plan.servers_to_add(place)
+    step = "{words.count(to_add.abs())} in {month.month.label}"
+    if to_add > 0 { added.push(step) }
+    if to_add < 0 { freed.push(step) }
   }
 
   first = plan.months[0]

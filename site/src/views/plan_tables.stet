@@ -54,7 +54,7 @@ view MonthCell(period: Period, field: Str) {
     "teams" => "{words.dollars(period.teams.sum())}"
     "idle" => "{words.dollars(period.idle)}"
     "adds" => if period.proposal_adds is some(cents) {
-      <span class="adds">{words.dollars_change(cents)}</span>
+      <span class="adds">{words.signed_dollars(cents)}</span>
     }
     else => "{words.dollars(period.bill)}"
   }

@@ -21,16 +21,16 @@ view Comparison(proposal: Proposal) {
       " cost?"
     </h2>
     <div>
-      <p class="answer">{words.dollars_change(proposal.bill_change)}<small>" a month"</small></p>
+      <p class="answer">{words.signed_dollars(proposal.adds_to_bill)}<small>" a month"</small></p>
       <p class="effect">{describe_effect(proposal)}</p>
     </div>
     <dl>
       <dt>"The proposal's own charges"</dt>
-      <dd>{words.dollars_change(proposal.own_charges)}</dd>
+      <dd>{words.signed_dollars(proposal.own_charges)}</dd>
       <dt>"Charges for everything else"</dt>
-      <dd>{words.dollars_change(proposal.others_change)}</dd>
+      <dd>{words.signed_dollars(proposal.adds_to_others)}</dd>
       <dt>"Idle capacity"</dt>
-      <dd>{words.dollars_change(proposal.idle_change)}</dd>
+      <dd>{words.signed_dollars(proposal.adds_to_idle)}</dd>
     </dl>
     <footer>
       <small>"The page's figures include it."</small>

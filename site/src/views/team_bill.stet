@@ -88,7 +88,7 @@ view Cell(row: Row, field: Str) {
     "storage" => "{words.dollars(row.charge.storage)}"
     "traffic" => "{words.dollars(row.charge.traffic)}"
     "adds" => if row.proposal_adds is some(cents) {
-      <span class="adds">{words.dollars_change(cents)}</span>
+      <span class="adds">{words.signed_dollars(cents)}</span>
     }
     else => <span class="amount">{words.dollars(row.charge.total())}</span>
   }
