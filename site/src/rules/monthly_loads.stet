@@ -4,12 +4,12 @@ import ./estimate { are_loads_for }
 import ./flow { Flow }
 import ./loads { follow }
 import ./retention { Intake, Monthly, is_most_held, most_held }
-import ./schedule { Start, already_running, is_within_limit, peak_in, starts_of }
+import ./schedule { Start, already_running, peak_in, plan_has_figures, starts_of }
 import ./sheet { Sheet }
 
 // Before the plan, the feeds have their typed peaks.
 pub fn sheet_in(now: Start, sheet: Sheet) -> Sheet {
-  proved require is_within_limit(sheet, 12)
+  proved require plan_has_figures(sheet)
   claim never panics
   claim result.flows.size == sheet.flows.size
   claim every at, flow in sheet.flows {
@@ -34,7 +34,7 @@ pub spec fn needs_nothing(load: Load) -> Bool {
 
 // The loads in a month or before the plan, with the storage that they'd have if no day differed.
 pub fn steady_loads(now: Start, sheet: Sheet, starts: [Start]) -> List<Load> {
-  proved require is_within_limit(sheet, 12) and starts.size == sheet.flows.size
+  proved require plan_has_figures(sheet) and starts.size == sheet.flows.size
   claim never panics
   claim are_loads_for(result, sheet)
   claim every load in result { load.daily_bytes <= max_daily_bytes }
@@ -80,7 +80,7 @@ fn storage_of(flow: Flow, intake: Intake) -> Monthly {
 pub data Course { before: List<Load>, months: List<List<Load>> }
 
 pub fn Course.of(sheet: Sheet) -> Course {
-  proved require is_within_limit(sheet, 12)
+  proved require plan_has_figures(sheet)
   claim never panics
   claim result.before == steady_loads(already_running, sheet, starts_of(sheet))
   claim result.months.size == 12
@@ -108,7 +108,7 @@ pub fn Course.intake(self, at: Size) -> Intake {
 
 // Returns the loads of each month, in the order of the sheet's flows.
 pub fn loads_by_month(sheet: Sheet) -> List<List<Load>> {
-  proved require is_within_limit(sheet, 12)
+  proved require plan_has_figures(sheet)
   claim never panics
   claim result.size == 12 and every loads in result { are_loads_for(loads, sheet) }
 

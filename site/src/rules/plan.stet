@@ -5,7 +5,7 @@ import ./capacity { max_sheet_bytes }
 import ./cluster { max_price, max_spares }
 import ./estimate { Estimate }
 import ./monthly_loads { loads_by_month }
-import ./schedule { first_excess, is_within_limit }
+import ./schedule { first_excess, plan_has_figures }
 import ./sheet { Sheet }
 import ./units { Cents, Servers }
 
@@ -74,7 +74,7 @@ spec fn is_sum_of(year: Costs, months: [PlannedMonth]) -> Bool {
 
 // Returns none if a feed would peak at more than a feed can send.
 pub fn Plan.of(sheet: Sheet) -> Plan? {
-  claim (result is none) == (not is_within_limit(sheet, 12))
+  claim (result is none) == (not plan_has_figures(sheet))
   claim if result is some(plan) { plan == plan_year(sheet) }
 
   if first_excess(sheet) is none { plan_year(sheet) } else { none }
@@ -83,7 +83,7 @@ pub fn Plan.of(sheet: Sheet) -> Plan? {
 pub fn plan_year(sheet: Sheet) -> Plan {
   spec cluster = sheet.cluster
 
-  proved require is_within_limit(sheet, 12)
+  proved require plan_has_figures(sheet)
   claim never panics
   claim result.months.size == 12
 

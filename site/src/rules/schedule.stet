@@ -155,7 +155,7 @@ pub fn peak_in(place: Place, flow: Flow, first: Month) -> Int {
 pub data Excess { place: Place, at: Size }
 
 // No feed peaks at more than a feed can send, in the plan's first `months`.
-pub spec fn is_within_limit(sheet: Sheet, months: Int) -> Bool {
+spec fn is_within_limit(sheet: Sheet, months: Int) -> Bool {
   require months <= 12
 
   every place in 0..months {
@@ -163,9 +163,11 @@ pub spec fn is_within_limit(sheet: Sheet, months: Int) -> Bool {
   }
 }
 
+pub spec fn plan_has_figures(sheet: Sheet) -> Bool { is_within_limit(sheet, 12) }
+
 pub fn first_excess(sheet: Sheet) -> Excess? {
   claim never panics
-  claim (result is none) == is_within_limit(sheet, 12)
+  claim (result is none) == plan_has_figures(sheet)
   claim if result is some(excess) {
     excess.at < sheet.flows.size
       and peak_in(excess.place, sheet.flows[excess.at], sheet.first_month) > max_rate

@@ -9,10 +9,11 @@ import ./loads { follow }
 import ./monthly_loads { Course, is_storage_of, loads_by_month, sheet_in, steady_loads }
 import ./plan { Plan, plan_year }
 import ./retention { Intake }
-import ./schedule { Start, already_running, is_within_limit, peak_in, starts_of }
+import ./schedule { Start, already_running, peak_in, plan_has_figures, starts_of }
 import ./sheet { Sheet }
 import ./usage { is_load_of, messages_in }
 
+// To reshare a flow is to start, change or end its sharing, and change nothing else that's priced.
 spec fn is_reshared(a: Flow, b: Flow) -> Bool {
   a.id == b.id and a.team == b.team and a.kind == b.kind and a.start == b.start
 }
@@ -56,8 +57,8 @@ pub proof fn sharing_changes_only_who_pays(a: Sheet, b: Sheet, team: Size) {
     Estimate.of(a).bill.teams[team] == Estimate.of(b).bill.teams[team]
   }
 
-  loads_stay(a, b)
-  bill_stays(Estimate.of(a), Estimate.of(b), follow(a), a, b, team)
+  resharing_keeps_typed_loads(a, b)
+  resharing_keeps_the_costs(Estimate.of(a), Estimate.of(b), follow(a), a, b, team)
 }
 
 pub proof fn sharing_changes_only_who_pays_in_a_month(
@@ -69,7 +70,7 @@ pub proof fn sharing_changes_only_who_pays_in_a_month(
   team: Size,
 ) {
   require differ_in_sharing(a, b) and team < a.teams.size
-  require is_within_limit(a, 12) and is_within_limit(b, 12)
+  require plan_has_figures(a) and plan_has_figures(b)
   require before == plan_year(a) and after == plan_year(b)
 
   claim before.months[place].servers == after.months[place].servers
@@ -79,8 +80,8 @@ pub proof fn sharing_changes_only_who_pays_in_a_month(
     before.months[place].costs.teams[team] == after.months[place].costs.teams[team]
   }
 
-  months_stay(a, b, place)
-  bill_stays(
+  resharing_keeps_monthly_loads(a, b, place)
+  resharing_keeps_the_costs(
     before.months[place].needs,
     after.months[place].needs,
     loads_by_month(a)[place],
@@ -95,7 +96,7 @@ pub proof fn sharing_changes_only_who_pays_in_a_month(
 
 pub proof fn sharing_leaves_the_plan_its_figures(a: Sheet, b: Sheet) {
   require differ_in_sharing(a, b)
-  claim is_within_limit(a, 12) == is_within_limit(b, 12)
+  claim plan_has_figures(a) == plan_has_figures(b)
 }
 
 pub proof fn unshared_lines_are_paid_whole(bill: Bill, team: Size) {
@@ -106,7 +107,7 @@ pub proof fn unshared_lines_are_paid_whole(bill: Bill, team: Size) {
     == bill.lines.sum(line => if line.team == team { line.charge.traffic } else { 0 })
 }
 
-proof fn bill_stays(
+proof fn resharing_keeps_the_costs(
   before: Estimate,
   after: Estimate,
   loads: List<Load>,
@@ -127,28 +128,38 @@ proof fn bill_stays(
   prove before.bill.per_server == after.bill.per_server
   prove before.bill.weights == after.bill.weights
   prove every at, load in loads { before.bill.lines[at].charge == after.bill.lines[at].charge } by {
-    charge_stays(before.bill, before.bill.lines[at], after.bill.lines[at], load, a.cluster)
+    same_use_has_the_same_charge(
+      before.bill,
+      before.bill.lines[at],
+      after.bill.lines[at],
+      load,
+      a.cluster,
+    )
   }
 
-  sums_stay(before.bill.lines, after.bill.lines)
-  if is_bystander(team, a.flows, b.flows) { parts_stay(before.bill.lines, after.bill.lines, team) }
+  same_charges_have_the_same_sums(before.bill.lines, after.bill.lines)
+  if is_bystander(team, a.flows, b.flows) {
+    same_parts_have_the_same_sums(before.bill.lines, after.bill.lines, team)
+  }
 }
 
-proof fn charge_stays(bill: Bill, a: Line, b: Line, load: Load, cluster: Cluster) {
+proof fn same_use_has_the_same_charge(bill: Bill, a: Line, b: Line, load: Load, cluster: Cluster) {
   require is_fair_line(a, load, bill.weights, cluster, bill.per_server)
   require is_fair_line(b, load, bill.weights, cluster, bill.per_server)
   claim a.charge == b.charge
 }
 
-proof fn sums_stay(a: [Line], b: [Line]) {
+proof fn same_charges_have_the_same_sums(a: [Line], b: [Line]) {
   require a.size == b.size and every at, line in a { line.charge == b[at].charge }
   claim a.sum(line => line.charge.storage) == b.sum(line => line.charge.storage)
   claim a.sum(line => line.charge.traffic) == b.sum(line => line.charge.traffic)
 
-  if a.size > 0 { sums_stay(a[..a.size - 1], b[..a.size - 1]) }
+  if a.size > 0 {
+    same_charges_have_the_same_sums(a[..a.size - 1], b[..a.size - 1])
+  }
 }
 
-proof fn parts_stay(a: [Line], b: [Line], team: Size) {
+proof fn same_parts_have_the_same_sums(a: [Line], b: [Line], team: Size) {
   require a.size == b.size and every at, line in a {
     part_of(line.charge.storage, line, team) == part_of(b[at].charge.storage, b[at], team)
       and part_of(line.charge.traffic, line, team) == part_of(b[at].charge.traffic, b[at], team)
@@ -159,62 +170,64 @@ proof fn parts_stay(a: [Line], b: [Line], team: Size) {
   claim a.sum(line => part_of(line.charge.traffic, line, team))
     == b.sum(line => part_of(line.charge.traffic, line, team))
 
-  if a.size > 0 { parts_stay(a[..a.size - 1], b[..a.size - 1], team) }
+  if a.size > 0 {
+    same_parts_have_the_same_sums(a[..a.size - 1], b[..a.size - 1], team)
+  }
 }
 
-proof fn loads_stay(a: Sheet, b: Sheet) {
+proof fn resharing_keeps_typed_loads(a: Sheet, b: Sheet) {
   require are_reshared(a.flows, b.flows)
   claim follow(a) == follow(b)
 
   prove every at, flow in a.flows { follow(a)[at] == follow(b)[at] } by {
-    messages_stay(a.flows[..at], b.flows[..at], flow.source())
+    resharing_keeps_messages(a.flows[..at], b.flows[..at], flow.source())
     unfold is_load_of(follow(a)[at], flow, messages_in(a.flows[..at], flow.source()))
     unfold is_load_of(follow(b)[at], b.flows[at], messages_in(b.flows[..at], flow.source()))
   }
 }
 
-proof fn messages_stay(a: [Flow], b: [Flow], id: Int?) {
+proof fn resharing_keeps_messages(a: [Flow], b: [Flow], id: Int?) {
   require are_reshared(a, b)
   claim messages_in(a, id) == messages_in(b, id)
 
   if a.size > 0 {
     last = a.size - 1
-    messages_stay(a[..last], b[..last], id)
-    messages_stay(a[..last], b[..last], a[last].source())
+    resharing_keeps_messages(a[..last], b[..last], id)
+    resharing_keeps_messages(a[..last], b[..last], a[last].source())
   }
 }
 
-proof fn months_stay(a: Sheet, b: Sheet, place: Place) {
-  require differ_in_sharing(a, b) and is_within_limit(a, 12) and is_within_limit(b, 12)
+proof fn resharing_keeps_monthly_loads(a: Sheet, b: Sheet, place: Place) {
+  require differ_in_sharing(a, b) and plan_has_figures(a) and plan_has_figures(b)
   claim loads_by_month(a)[place] == loads_by_month(b)[place]
 
-  course_stays(a, b)
+  resharing_keeps_the_course(a, b)
 }
 
-proof fn course_stays(a: Sheet, b: Sheet) {
-  require differ_in_sharing(a, b) and is_within_limit(a, 12) and is_within_limit(b, 12)
+proof fn resharing_keeps_the_course(a: Sheet, b: Sheet) {
+  require differ_in_sharing(a, b) and plan_has_figures(a) and plan_has_figures(b)
   claim Course.of(a) == Course.of(b)
 
-  starts_stay(a, b, a.flows.size)
-  steady_loads_stay(already_running, a, b, starts_of(a))
+  resharing_keeps_starts(a, b, a.flows.size)
+  resharing_keeps_steady_loads(already_running, a, b, starts_of(a))
 
   // What holds before the plan holds in each of its months, for the same reason.
   prove every place in 0..12 { Course.of(a).months[place] == Course.of(b).months[place] } by {
-    steady_loads_stay(place, a, b, starts_of(a))
+    resharing_keeps_steady_loads(place, a, b, starts_of(a))
   }
 }
 
-proof fn steady_loads_stay(now: Start, a: Sheet, b: Sheet, starts: [Start]) {
-  require differ_in_sharing(a, b) and is_within_limit(a, 12) and is_within_limit(b, 12)
+proof fn resharing_keeps_steady_loads(now: Start, a: Sheet, b: Sheet, starts: [Start]) {
+  require differ_in_sharing(a, b) and plan_has_figures(a) and plan_has_figures(b)
   require starts.size == a.flows.size
   claim steady_loads(now, a, starts) == steady_loads(now, b, starts)
 
-  loads_stay(sheet_in(now, a), sheet_in(now, b))
+  resharing_keeps_typed_loads(sheet_in(now, a), sheet_in(now, b))
 }
 
-proof fn starts_stay(a: Sheet, b: Sheet, count: Int) {
+proof fn resharing_keeps_starts(a: Sheet, b: Sheet, count: Int) {
   require differ_in_sharing(a, b) and count <= a.flows.size
   claim every at in 0..count { starts_of(a)[at] == starts_of(b)[at] }
 
-  if count > 0 { starts_stay(a, b, count - 1) }
+  if count > 0 { resharing_keeps_starts(a, b, count - 1) }
 }

@@ -31,13 +31,13 @@ pub proof fn moving_all_traffic_changes_no_charge(earlier: Sheet, later: Sheet) 
   claim after.bill.total == before.bill.total
   claim every at, line in before.bill.lines { after.bill.lines[at].charge == line.charge }
 
-  totals_move(before.loads, after.loads)
+  later_loads_have_later_totals(before.loads, after.loads)
   prove is_an_hour_later(after.demand.traffic, before.demand.traffic)
   prove after.demand.peak() == before.demand.peak()
   prove after.demand.most_copies == before.demand.most_copies
   prove after.sizing == before.sizing
   prove after.bill.per_server == before.bill.per_server
-  weights_move(
+  later_traffic_has_later_weights(
     before.demand.traffic,
     after.demand.traffic,
     before.demand.peak(),
@@ -45,7 +45,7 @@ pub proof fn moving_all_traffic_changes_no_charge(earlier: Sheet, later: Sheet) 
     after.bill.weights,
   )
   prove every at, line in before.bill.lines { after.bill.lines[at].charge == line.charge } by {
-    charge_stays(
+    later_load_has_the_same_charge(
       before.bill,
       after.bill,
       before.loads[at],
@@ -57,7 +57,7 @@ pub proof fn moving_all_traffic_changes_no_charge(earlier: Sheet, later: Sheet) 
   }
 }
 
-proof fn weights_move(
+proof fn later_traffic_has_later_weights(
   traffic: Hourly,
   later_traffic: Hourly,
   peak: Bytes,
@@ -70,7 +70,7 @@ proof fn weights_move(
   claim is_an_hour_later(later_weights, weights)
 }
 
-proof fn charge_stays(
+proof fn later_load_has_the_same_charge(
   bill: Bill,
   later_bill: Bill,
   load: Load,
@@ -85,13 +85,19 @@ proof fn charge_stays(
   require is_fair_line(later_line, later_load, later_bill.weights, cluster, bill.per_server)
   claim later_line.charge == line.charge
 
-  sums_move(load.traffic, later_load.traffic, bill.weights, later_bill.weights, 23)
+  later_hours_have_the_same_sums(
+    load.traffic,
+    later_load.traffic,
+    bill.weights,
+    later_bill.weights,
+    23,
+  )
   prove later_bill.weights.sum() == bill.weights.sum()
   prove weighted_sum(later_load.traffic, later_bill.weights)
     == weighted_sum(load.traffic, bill.weights)
 }
 
-proof fn totals_move(earlier: [Load], later: [Load]) {
+proof fn later_loads_have_later_totals(earlier: [Load], later: [Load]) {
   require later.size == earlier.size
   require every at, load in earlier { is_load_an_hour_later(later[at], load) }
   claim later.sum(load => load.stored) == earlier.sum(load => load.stored)
@@ -101,12 +107,12 @@ proof fn totals_move(earlier: [Load], later: [Load]) {
   }
 
   if later.size > 0 {
-    totals_move(earlier[..later.size - 1], later[..later.size - 1])
+    later_loads_have_later_totals(earlier[..later.size - 1], later[..later.size - 1])
   }
 }
 
 // The last hour comes round to the front, and the first `hours` follow it.
-proof fn sums_move(
+proof fn later_hours_have_the_same_sums(
   traffic: Hourly,
   later_traffic: Hourly,
   weights: Weights,
@@ -120,6 +126,6 @@ proof fn sums_move(
     == weighted_sum(traffic, weights[..hours]) + weights[23] * traffic[23]
 
   if hours > 0 {
-    sums_move(traffic, later_traffic, weights, later_weights, hours - 1)
+    later_hours_have_the_same_sums(traffic, later_traffic, weights, later_weights, hours - 1)
   }
 }
