@@ -6,7 +6,7 @@
 import ./busy_hours { Weights, averages_fit, busy_average, is_busy_average, weighted_sum }
 import ./capacity { Limit, Load, Sizing, are_in_range, max_flow_bytes, max_sheet_bytes }
 import ./cluster { Cluster, max_price }
-import ./flow { Sharing }
+import ./flow { Sharing, teams_exist }
 import ./sheet { max_flows }
 import ./units { Bytes, Cents, Servers }
 
@@ -41,10 +41,10 @@ pub fn Line.parts(self) -> (Charge, Charge) {
   claim is_split(@charge.storage, result.0.storage, result.1.storage, their_percent)
   claim is_split(@charge.traffic, result.0.traffic, result.1.traffic, their_percent)
 
-  percent = @sharing?.percent else 0
+  sharing = @sharing else return (@charge, Charge {})
   theirs = Charge {
-    storage: @charge.storage * percent / 100,
-    traffic: @charge.traffic * percent / 100,
+    storage: @charge.storage * sharing.percent / 100,
+    traffic: @charge.traffic * sharing.percent / 100,
   }
 
   own = Charge {
@@ -163,6 +163,7 @@ pub spec fn is_fair_line(
   per_server: Charge,
 ) -> Bool {
   line.team == load.team
+    and line.sharing == load.sharing
     and is_fair(line.charge.storage, load.stored, cluster.usable_disk(), per_server.storage)
     and is_busy_average(line.charged_traffic, load.traffic, weights)
     and is_fair(
@@ -182,27 +183,25 @@ fn price_of(used: Bytes, server_offers: Bytes, server_price: Cents) -> Cents {
   used * server_price / server_offers
 }
 
-fn price_load(
-  load: Load,
-  sharing: Sharing?,
-  weights: Weights,
-  cluster: Cluster,
-  per_server: Charge,
-) -> Line {
+fn price_load(load: Load, weights: Weights, cluster: Cluster, per_server: Charge) -> Line {
   proved require load.is_in_range() and per_server.storage + per_server.traffic <= max_price.units
   claim never panics
   claim max(result.charge.storage, result.charge.traffic) <= max_line_cents
-  claim is_fair_line(result, load, weights, cluster, per_server) and result.sharing == sharing
+  claim is_fair_line(result, load, weights, cluster, per_server)
 
   charged_traffic = busy_average(load.traffic, weights)
   storage = price_of(load.stored, cluster.usable_disk(), per_server.storage)
   traffic = price_of(charged_traffic, cluster.usable_traffic(), per_server.traffic)
-  Line { team: load.team, sharing, charged_traffic, charge: Charge { storage, traffic } }
+  Line {
+    team: load.team,
+    sharing: load.sharing,
+    charged_traffic,
+    charge: Charge { storage, traffic },
+  }
 }
 
 fn total_by_team(lines: [Line], team_count: Size) -> List<Charge> {
-  proved require every line in lines { line.team < team_count }
-  proved require every line in lines { (line.sharing?.team else 0) < team_count }
+  proved require every line in lines { teams_exist(line.team, line.sharing, team_count) }
   proved require lines.size <= max_flows
   proved require every line in lines {
     max(line.charge.storage, line.charge.traffic) <= max_line_cents
@@ -226,18 +225,14 @@ fn total_by_team(lines: [Line], team_count: Size) -> List<Charge> {
   teams
 }
 
-// `sharings` has each load's second team, if it has one.
 pub fn draw_up(
   loads: [Load],
-  sharings: [Sharing?],
   team_count: Size,
   weights: Weights,
   sizing: Sizing,
   cluster: Cluster,
 ) -> Bill {
-  proved require every load in loads { load.team < team_count }
-  proved require sharings.size == loads.size
-  proved require every sharing in sharings { (sharing?.team else 0) < team_count }
+  proved require every load in loads { teams_exist(load.team, load.sharing, team_count) }
   proved require sizing.total == sizing.working + cluster.spares
   proved require loads.sum(load => load.stored) <= sizing.working * cluster.usable_disk()
   proved require every hour in 0..24 {
@@ -255,7 +250,6 @@ pub fn draw_up(
   claim result.lines.size == loads.size and result.teams.size == team_count
   claim every at, load in loads {
     is_fair_line(result.lines[at], load, weights, cluster, result.per_server)
-      and result.lines[at].sharing == sharings[at]
   }
 
   per_server = split_price(cluster, sizing)
@@ -277,7 +271,7 @@ pub fn draw_up(
     // This shows that the sums don't overflow.
     invariant max(charged.storage, charged.traffic) <= at * max_line_cents
 
-    line = price_load(load, sharings[at], weights, cluster, per_server)
+    line = price_load(load, weights, cluster, per_server)
     charged = charged.plus(line.charge)
     lines.push(line)
   }

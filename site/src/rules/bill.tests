@@ -19,18 +19,9 @@ fn load(team: Size, stored_gb: Size, hour: Hour, moved_gb: Size) -> Load {
   Load { team, stored: stored_gb * gigabyte, traffic, copies: 1 }
 }
 
-// Any `sharing` goes for all the loads.
-fn billed(loads: [Load], cluster: Cluster = small, sharing: Sharing? = none) -> Bill {
+fn billed(loads: [Load], cluster: Cluster = small) -> Bill {
   demand = capacity.add_up(loads)
-  sharings = loads.map(_ => sharing)
-  draw_up(
-    loads,
-    sharings,
-    3,
-    busy_hours.weigh_hours(demand),
-    capacity.size(demand, cluster),
-    cluster,
-  )
+  draw_up(loads, 3, busy_hours.weigh_hours(demand), capacity.size(demand, cluster), cluster)
 }
 
 fn team_totals(bill: Bill) -> List<Cents> { bill.teams.map(team => team.total()) }
@@ -56,8 +47,9 @@ test "equal loads pay the same, and the odd cent is idle" {
 
 test "a second team's parts are each rounded down, and the first team pays the odd cents" {
   (percent, storage, traffic) = each((50, 3, 1_66), (1, 0, 3), (99, 6, 3_29))
-  loads = [Load { ..load(2, 0, 9, 1), stored: 875_000_000 }]
-  (alone, shared) = (billed(loads), billed(loads, sharing: Sharing { team: 0, percent }))
+  stream = Load { ..load(2, 0, 9, 1), stored: 875_000_000 }
+  alone = billed([stream])
+  shared = billed([Load { ..stream, sharing: Sharing { team: 0, percent } }])
   expect shared.lines[0].charge == Charge { storage: 7, traffic: 3_33 }
   expect shared.teams == [
     Charge { storage, traffic },

@@ -1,5 +1,6 @@
 // Adds up what is asked of the cluster, and finds how many servers that takes.
 import ./cluster { Cluster }
+import ./flow { Sharing }
 import ./sheet { max_flows }
 import ./units { Bytes, Hour, Hourly, Servers }
 
@@ -11,9 +12,11 @@ pub const max_sheet_bytes: i128 = max_flows * max_flow_bytes
 // In the same way, a stream gets at most this many bytes a day.
 pub const max_daily_bytes: i128 = 2_400_000_000_000_000_000
 
-// What one stream or reader asks of the cluster. `team` is its owner's position among the teams.
+// What one stream or reader asks of the cluster, and who pays for it. `team` and `sharing` are the
+// flow's.
 pub data Load {
   team: Size,
+  sharing: Sharing? = none,
   stored: Bytes,
   traffic: Hourly,
   copies: Size,

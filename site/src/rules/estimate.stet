@@ -30,10 +30,12 @@ pub fn Estimate.of(sheet: Sheet) -> Estimate {
   Estimate.for_loads(loads, sheet)
 }
 
-// Each of the sheet's flows has a load, which belongs to its team.
+// Each of the sheet's flows has a load, which has its team and its sharing.
 pub spec fn are_loads_for(loads: [Load], sheet: Sheet) -> Bool {
-  loads.size == sheet.flows.size
-    and every at, load in loads { load.is_in_range() and load.team == sheet.flows[at].team }
+  loads.size == sheet.flows.size and every at, load in loads {
+    flow = sheet.flows[at]
+    load.is_in_range() and load.team == flow.team and load.sharing == flow.sharing
+  }
 }
 
 // Sizes and bills the typed figures, or a month of the plan.
@@ -105,8 +107,7 @@ pub fn Estimate.for_loads(take loads: List<Load>, sheet: Sheet) -> Estimate {
 
   demand = add_up(loads)
   sizing = size(demand, sheet.cluster)
-  sharings = sheet.flows.map(flow => flow.sharing)
-  bill = draw_up(loads, sharings, sheet.teams.size, weigh_hours(demand), sizing, sheet.cluster)
+  bill = draw_up(loads, sheet.teams.size, weigh_hours(demand), sizing, sheet.cluster)
   Estimate { loads, demand, sizing, bill }
 }
 

@@ -73,6 +73,17 @@ pub Kind is Json { tag = :member("type") }
 // A second team, and the percentage of a flow's charge that it pays.
 pub data Sharing { team: Size, percent: PartPercent }
 
+// The rest is paid by the team that the flow is billed to.
+pub fn Sharing.owner_percent(self) -> Int { 100 - @percent }
+
+// The owner, and the second team if there is one, are among a sheet's teams.
+pub fn teams_exist(owner: Size, sharing: Sharing?, team_count: Size) -> Bool {
+  claim result == (owner < team_count and if sharing is some(second) { second.team < team_count })
+
+  second = sharing else return owner < team_count
+  owner < team_count and second.team < team_count
+}
+
 // `team` is the owner's position among the sheet's teams. Without a `start`, it's already running.
 pub data Flow {
   key id: Int,

@@ -35,7 +35,7 @@ fn Volume.filtered(self, filter: Filter) -> Volume {
 }
 
 // A stream writes and keeps every copy. `input` is what it has to read in order to do so.
-fn stream_load(team: Size, input: Volume, output: Volume, keeping: Keeping) -> Load {
+fn stream_load(flow: Flow, input: Volume, output: Volume, keeping: Keeping) -> Load {
   claim result.stored
     == output.messages.sum() * output.message_bytes * keeping.days * keeping.copies
   claim every hour in 0..24 {
@@ -45,7 +45,8 @@ fn stream_load(team: Size, input: Volume, output: Volume, keeping: Keeping) -> L
   }
 
   Load {
-    team,
+    team: flow.team,
+    sharing: flow.sharing,
     stored: output.daily_bytes() * keeping.days * keeping.copies,
     traffic: List.filled_by(
       24,
@@ -78,9 +79,9 @@ proof fn reading_agrees(flow: Flow, reader: Reader, input: Volume, hour: Hour) {
   prove input.messages.sum() == input.exact().counts.sum()
 }
 
-fn reader_load(team: Size, input: Volume, reader: Reader) -> Load {
+fn reader_load(flow: Flow, input: Volume, reader: Reader) -> Load {
   traffic = List.filled_by(24, hour => bytes_read(input, reader, hour))
-  Load { team, stored: 0, traffic, copies: 0 }
+  Load { team: flow.team, sharing: flow.sharing, stored: 0, traffic, copies: 0 }
 }
 
 // Returns a flow's load, and the messages that it offers to others.
@@ -94,14 +95,14 @@ fn pass_through(flow: Flow, input: Volume) -> (Load, Volume) {
       output = Volume { messages: feed.profile.rates(), message_bytes: feed.message_bytes }
       prove output.exact() == output_of(flow, input.exact())
       prove output.messages.sum() == output.exact().counts.sum()
-      (stream_load(flow.team, input, output, feed.keeping), output)
+      (stream_load(flow, input, output, feed.keeping), output)
     }
     :filter(filter) => {
       output = input.filtered(filter)
-      (stream_load(flow.team, input, output, filter.keeping), output)
+      (stream_load(flow, input, output, filter.keeping), output)
     }
     :reader(reader) => {
-      load = reader_load(flow.team, input, reader)
+      load = reader_load(flow, input, reader)
 
       // Without this step, the proof needs a long search.
       prove every hour in 0..24 { load.traffic[hour] == read_by(flow, input.exact(), hour) } by {
@@ -117,6 +118,7 @@ fn pass_through(flow: Flow, input: Volume) -> (Load, Volume) {
 pub fn follow(sheet: Sheet) -> List<Load> {
   claim result.size == sheet.flows.size
   claim every at, load in result { load.team == sheet.flows[at].team }
+  claim every at, load in result { load.sharing == sheet.flows[at].sharing }
   claim are_loads_of(result, sheet.flows)
   claim every load in result { load.is_in_range() and load.daily_bytes <= max_daily_bytes }
 

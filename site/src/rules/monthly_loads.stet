@@ -45,7 +45,8 @@ pub fn steady_loads(now: Start, sheet: Sheet, starts: [Start]) -> List<Load> {
   var loads = follow(sheet_in(now, sheet))
   for at, start in starts {
     if start > now {
-      loads[at] = Load { team: loads[at].team, stored: 0, traffic: List.filled(24, 0), copies: 0 }
+      (team, sharing) = (loads[at].team, loads[at].sharing)
+      loads[at] = Load { team, sharing, stored: 0, traffic: List.filled(24, 0), copies: 0 }
     }
   }
 

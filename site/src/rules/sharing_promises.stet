@@ -22,6 +22,11 @@ spec fn are_reshared(a: [Flow], b: [Flow]) -> Bool {
   a.size == b.size and every at, flow in a { is_reshared(flow, b[at]) }
 }
 
+// The loads use the same disk and traffic, and differ at most in their sharing.
+spec fn use_the_same(a: [Load], b: [Load]) -> Bool {
+  a.size == b.size and every at, load in a { b[at] == Load { ..load, sharing: b[at].sharing } }
+}
+
 // The two sheets may share any of their flows differently, and are otherwise priced alike.
 spec fn differ_in_sharing(a: Sheet, b: Sheet) -> Bool {
   a.cluster == b.cluster
@@ -58,7 +63,7 @@ pub proof fn sharing_changes_only_who_pays(a: Sheet, b: Sheet, team: Size) {
   }
 
   resharing_keeps_typed_loads(a, b)
-  resharing_keeps_the_costs(Estimate.of(a), Estimate.of(b), follow(a), a, b, team)
+  resharing_keeps_the_costs(Estimate.of(a), Estimate.of(b), follow(a), follow(b), a, b, team)
 }
 
 pub proof fn sharing_changes_only_who_pays_in_a_month(
@@ -85,6 +90,7 @@ pub proof fn sharing_changes_only_who_pays_in_a_month(
     before.months[place].needs,
     after.months[place].needs,
     loads_by_month(a)[place],
+    loads_by_month(b)[place],
     a,
     b,
     team,
@@ -110,31 +116,27 @@ pub proof fn unshared_lines_are_paid_whole(bill: Bill, team: Size) {
 proof fn resharing_keeps_the_costs(
   before: Estimate,
   after: Estimate,
-  loads: List<Load>,
+  loads_a: List<Load>,
+  loads_b: List<Load>,
   a: Sheet,
   b: Sheet,
   team: Size,
 ) {
   require differ_in_sharing(a, b) and team < a.teams.size
-  require are_loads_for(loads, a) and are_loads_for(loads, b)
-  require before == Estimate.for_loads(loads, a) and after == Estimate.for_loads(loads, b)
+  require are_loads_for(loads_a, a) and are_loads_for(loads_b, b) and use_the_same(loads_a, loads_b)
+  require before == Estimate.for_loads(loads_a, a) and after == Estimate.for_loads(loads_b, b)
 
   claim cost_the_same(before, after)
   claim if is_bystander(team, a.flows, b.flows) {
     before.bill.teams[team] == after.bill.teams[team]
   }
 
+  same_use_has_the_same_totals(loads_a, loads_b)
   prove before.demand == after.demand and before.sizing == after.sizing
   prove before.bill.per_server == after.bill.per_server
   prove before.bill.weights == after.bill.weights
-  prove every at, load in loads { before.bill.lines[at].charge == after.bill.lines[at].charge } by {
-    same_use_has_the_same_charge(
-      before.bill,
-      before.bill.lines[at],
-      after.bill.lines[at],
-      load,
-      a.cluster,
-    )
+  prove every at, line in before.bill.lines { line.charge == after.bill.lines[at].charge } by {
+    same_use_has_the_same_charge(before.bill, line, after.bill.lines[at], loads_a[at], a.cluster)
   }
 
   same_charges_have_the_same_sums(before.bill.lines, after.bill.lines)
@@ -143,9 +145,27 @@ proof fn resharing_keeps_the_costs(
   }
 }
 
+proof fn same_use_has_the_same_totals(a: [Load], b: [Load]) {
+  require use_the_same(a, b)
+  claim a.sum(load => load.stored) == b.sum(load => load.stored)
+  claim every hour in 0..24 {
+    a.sum(load => load.traffic[hour]) == b.sum(load => load.traffic[hour])
+  }
+
+  if a.size > 0 {
+    same_use_has_the_same_totals(a[..a.size - 1], b[..a.size - 1])
+  }
+}
+
 proof fn same_use_has_the_same_charge(bill: Bill, a: Line, b: Line, load: Load, cluster: Cluster) {
   require is_fair_line(a, load, bill.weights, cluster, bill.per_server)
-  require is_fair_line(b, load, bill.weights, cluster, bill.per_server)
+  require is_fair_line(
+    b,
+    Load { ..load, sharing: b.sharing },
+    bill.weights,
+    cluster,
+    bill.per_server,
+  )
   claim a.charge == b.charge
 }
 
@@ -177,9 +197,11 @@ proof fn same_parts_have_the_same_sums(a: [Line], b: [Line], team: Size) {
 
 proof fn resharing_keeps_typed_loads(a: Sheet, b: Sheet) {
   require are_reshared(a.flows, b.flows)
-  claim follow(a) == follow(b)
+  claim use_the_same(follow(a), follow(b))
 
-  prove every at, flow in a.flows { follow(a)[at] == follow(b)[at] } by {
+  prove every at, flow in a.flows {
+    follow(b)[at] == Load { ..follow(a)[at], sharing: b.flows[at].sharing }
+  } by {
     resharing_keeps_messages(a.flows[..at], b.flows[..at], flow.source())
     unfold is_load_of(follow(a)[at], flow, messages_in(a.flows[..at], flow.source()))
     unfold is_load_of(follow(b)[at], b.flows[at], messages_in(b.flows[..at], flow.source()))
@@ -199,20 +221,53 @@ proof fn resharing_keeps_messages(a: [Flow], b: [Flow], id: Int?) {
 
 proof fn resharing_keeps_monthly_loads(a: Sheet, b: Sheet, place: Place) {
   require differ_in_sharing(a, b) and plan_has_figures(a) and plan_has_figures(b)
-  claim loads_by_month(a)[place] == loads_by_month(b)[place]
+  claim use_the_same(loads_by_month(a)[place], loads_by_month(b)[place])
 
   resharing_keeps_the_course(a, b)
+  (loads_a, loads_b) = (loads_by_month(a)[place], loads_by_month(b)[place])
+
+  // Each flow gets the same bytes in each month on both sheets, so it stores the same.
+  prove every at, flow in a.flows { loads_a[at].stored == loads_b[at].stored } by {
+    intake = Course.of(a).intake(at)
+    prove Course.of(b).intake(at) == intake
+    same_intake_has_the_same_storage(
+      loads_a[at].stored,
+      loads_b[at].stored,
+      place,
+      flow,
+      b.flows[at],
+      intake,
+    )
+  }
+}
+
+proof fn same_intake_has_the_same_storage(
+  stored_a: Int,
+  stored_b: Int,
+  place: Place,
+  a: Flow,
+  b: Flow,
+  intake: Intake,
+) {
+  require is_reshared(a, b)
+  require is_storage_of(stored_a, place, a, intake) and is_storage_of(stored_b, place, b, intake)
+  claim stored_a == stored_b
 }
 
 proof fn resharing_keeps_the_course(a: Sheet, b: Sheet) {
   require differ_in_sharing(a, b) and plan_has_figures(a) and plan_has_figures(b)
-  claim Course.of(a) == Course.of(b)
+  claim use_the_same(Course.of(a).before, Course.of(b).before)
+  claim every place in 0..12 {
+    use_the_same(Course.of(a).months[place], Course.of(b).months[place])
+  }
 
   resharing_keeps_starts(a, b, a.flows.size)
   resharing_keeps_steady_loads(already_running, a, b, starts_of(a))
 
   // What holds before the plan holds in each of its months, for the same reason.
-  prove every place in 0..12 { Course.of(a).months[place] == Course.of(b).months[place] } by {
+  prove every place in 0..12 {
+    use_the_same(Course.of(a).months[place], Course.of(b).months[place])
+  } by {
     resharing_keeps_steady_loads(place, a, b, starts_of(a))
   }
 }
@@ -220,7 +275,7 @@ proof fn resharing_keeps_the_course(a: Sheet, b: Sheet) {
 proof fn resharing_keeps_steady_loads(now: Start, a: Sheet, b: Sheet, starts: [Start]) {
   require differ_in_sharing(a, b) and plan_has_figures(a) and plan_has_figures(b)
   require starts.size == a.flows.size
-  claim steady_loads(now, a, starts) == steady_loads(now, b, starts)
+  claim use_the_same(steady_loads(now, a, starts), steady_loads(now, b, starts))
 
   resharing_keeps_typed_loads(sheet_in(now, a), sheet_in(now, b))
 }

@@ -3,7 +3,7 @@ import json { Json }
 import unicode
 import ./calendar { Month }
 import ./cluster { Cluster }
-import ./flow { Flow, Name, Sharing }
+import ./flow { Flow, Name, Sharing, teams_exist }
 import ./profile { Rate }
 
 // Checking the links takes time that grows with the square of the number of flows, and a sheet may
@@ -41,13 +41,6 @@ pub type Refusal =
   | team_in_use
   | team_shares
   | last_team
-
-fn has_teams(flow: Flow, team_count: Size) -> Bool {
-  claim result
-    == (flow.team < team_count and if flow.sharing is some(sharing) { sharing.team < team_count })
-
-  flow.team < team_count and (flow.sharing?.team else flow.team) < team_count
-}
 
 fn can_follow(earlier: [Flow], flow: Flow) -> Bool {
   earlier.all(other => other.id != flow.id) and has_source_among(earlier, flow)
@@ -157,7 +150,7 @@ pub fn Sheet.put(edit self, flow: Flow) {
 
   // An edit that keeps a flow's links is accepted, and leaves it where it was.
   claim every at, other in old @flows {
-    if has_same_links(other, flow) and has_teams(flow, @teams.size) {
+    if has_same_links(other, flow) and teams_exist(flow.team, flow.sharing, @teams.size) {
       succeeds and @flows == (old @flows).with_item_at(at, flow)
     }
   }
@@ -166,7 +159,7 @@ pub fn Sheet.put(edit self, flow: Flow) {
   claim if not has_id(old @flows, flow.id) {
     succeeds
       == (old @flows.size < max_flows
-        and has_teams(flow, @teams.size)
+        and teams_exist(flow.team, flow.sharing, @teams.size)
         and has_source_among(old @flows, flow))
   }
 
@@ -181,7 +174,7 @@ pub fn Sheet.put(edit self, flow: Flow) {
 
   if flows.size > max_flows { fail Refusal.full }
   for at, placed in flows {
-    if not has_teams(placed, @teams.size) { fail Refusal.no_such_team }
+    if not teams_exist(placed.team, placed.sharing, @teams.size) { fail Refusal.no_such_team }
     if not can_follow(flows[..at], placed) { fail Refusal.no_such_source }
   }
 

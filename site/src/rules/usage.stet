@@ -69,6 +69,7 @@ pub spec fn is_load_of(load: Load, flow: Flow, input: Messages) -> Bool {
   output = output_of(flow, input)
   (days, copies) = kept_by(flow)
   load.team == flow.team
+    and load.sharing == flow.sharing
     and load.copies == copies
     and load.daily_bytes == bytes_a_day(output)
     and load.stored == bytes_a_day(output) * days * copies

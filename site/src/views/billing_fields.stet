@@ -40,7 +40,7 @@ view Parts(at: Size) {
   (own, theirs) = line.parts()
 
   <dl id="parts">
-    <Part team={line.team} percent={100 - sharing.percent} cents={own.total()}/>
+    <Part team={line.team} percent={sharing.owner_percent()} cents={own.total()}/>
     <Part team={sharing.team} percent={sharing.percent} cents={theirs.total()}/>
   </dl>
 }

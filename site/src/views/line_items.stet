@@ -6,7 +6,7 @@ import ../state
 import ../words
 import ./parts { TeamName }
 
-// The floats are only for sorting. The cells show the exact figures of the flow at position `at`.
+// `team` and the floats are only for sorting. The cells show what the bill has at position `at`.
 data Item { at: Size, name: Text, team: Text, stored: F64, traffic: F64, charge: F64 }
 
 Item is fields.Fields
@@ -77,15 +77,19 @@ view Cell(row: Item, field: Str) {
     }
     "team" => if line.sharing is some(sharing) {
       <span class="shared">
-        <TeamName team={line.team} name="{row.team} {100 - sharing.percent}%"/>
+        <Payer team={line.team} percent={sharing.owner_percent()}/>
         " "
-        <TeamName team={sharing.team} name="{state.sheet.teams[sharing.team]} {sharing.percent}%"/>
+        <Payer team={sharing.team} percent={sharing.percent}/>
       </span>
     } else {
-      <TeamName team={load.team} name={row.team}/>
+      <TeamName team={line.team} name={state.sheet.teams[line.team]}/>
     }
     "stored" => "{words.bytes(load.stored)}"
     "traffic" => "{words.speed(line.charged_traffic)}"
     else => "{words.dollars(line.charge.total())}"
   }
+}
+
+view Payer(team: Size, percent: Int) {
+  <TeamName team={team} name="{state.sheet.teams[team]} {percent}%"/>
 }
