@@ -2,17 +2,13 @@
 // those that read it.
 import ./rules/flow { Flow }
 
-// `at` is the flow's position on the sheet. A source's row may lie between two whole rows.
-pub data Place { at: Size, column: Int, row: F64 }
-pub data Link { source: Place, target: Place }
+// Where a flow's card goes. `at` is the flow's position on the sheet. A source's row may lie
+// between two whole rows.
+pub data Spot { at: Size, column: Int, row: F64 }
+pub data Link { source: Spot, target: Spot }
 
-// `places` is in reading order, so each flow comes just before those that depend on it.
-pub data Layout {
-  places: List<Place> = [],
-  links: List<Link> = [],
-  columns: Int = 0,
-  rows: Int = 0,
-}
+// `spots` is in reading order, so each flow comes just before those that depend on it.
+pub data Layout { spots: List<Spot> = [], links: List<Link> = [], columns: Int = 0, rows: Int = 0 }
 
 pub fn Layout.of(flows: [Flow]) -> Layout {
   var layout = Layout {}
@@ -23,9 +19,9 @@ pub fn Layout.of(flows: [Flow]) -> Layout {
   layout
 }
 
-fn Layout.add_tree(edit self, flows: [Flow], at: Size, column: Int) -> Place {
-  order = @places.size
-  var targets = List<Place>()
+fn Layout.add_tree(edit self, flows: [Flow], at: Size, column: Int) -> Spot {
+  order = @spots.size
+  var targets = List<Spot>()
   for other, flow in flows {
     if flow.source() == flows[at].id { targets.push(@add_tree(flows, other, column + 1)) }
   }
@@ -37,9 +33,9 @@ fn Layout.add_tree(edit self, flows: [Flow], at: Size, column: Int) -> Place {
     @rows += 1
   }
 
-  place = Place { at, column, row }
-  @places.insert(order, place)
-  @links.append(targets.map(target => Link { source: place, target }))
+  spot = Spot { at, column, row }
+  @spots.insert(order, spot)
+  @links.append(targets.map(target => Link { source: spot, target }))
   @columns = max(@columns, column + 1)
-  place
+  spot
 }

@@ -1,4 +1,4 @@
-// Everything that's worked out from a sheet. The claims here are the rules in SPEC.md.
+// One month's loads, servers and bill. The claims here are the rules in SPEC.md.
 import ./bill { Bill, columns_add_up, draw_up, is_fair_line, is_price_split }
 import ./busy_hours { is_weight_of, weigh_hours }
 import ./capacity { Demand, Load, Sizing, add_up, can_carry, limit_of, max_sheet_bytes, size }

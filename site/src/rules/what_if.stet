@@ -23,8 +23,8 @@ fn demand_with(take sheet: Sheet, flow: Flow, kind: Kind) -> Demand {
 }
 
 spec fn servers_if_peak_is(peak: Rate, sheet: Sheet, flow: Flow, feed: Feed) -> Int {
-  grown = with_kind(sheet, flow, :feed(Feed { ..feed, profile: Profile { ..feed.profile, peak } }))
-  size(add_up(follow(grown)), sheet.cluster).total
+  scaled = with_kind(sheet, flow, :feed(Feed { ..feed, profile: Profile { ..feed.profile, peak } }))
+  size(add_up(follow(scaled)), sheet.cluster).total
 }
 
 // The servers that it would take if a feed sent this percentage of its messages. Returns none if

@@ -24,7 +24,7 @@ test "of equally good starts, a batch keeps its own or else takes the earliest" 
   expect best_for(quiet, 23) == 13
 }
 
-test "growth is priced up to the highest rate that a feed can have" {
+test "a scaled peak is priced up to the highest rate that a feed can have" {
   sheet = example.parcel_network()
   :feed(feed) = sheet.flows[0].kind else panic("the example starts with a feed")
   busy = Feed { ..feed, profile: Profile { ..feed.profile, peak: max_rate / 2 } }

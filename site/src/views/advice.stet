@@ -7,20 +7,20 @@ import ../selection
 import ../state
 import ../words
 
-table Growth | label: Str | percent: Size {
-  half       | "Half"     | 50
-  double     | "Twice"    | 200
-  fivefold   | "5 times"  | 500
+table Scale | label: Str | percent: Size {
+  half      | "Half"     | 50
+  double    | "Twice"    | 200
+  fivefold  | "5 times"  | 500
 }
 
-pub view GrowthSteps(flow: Flow, feed: Feed) {
+pub view ScaledPeaks(flow: Flow, feed: Feed) {
   <h3>"If it sent less, or more"</h3>
-  <dl class="growth">
-    for growth in Growth.all {
-      servers = what_if.servers_at(state.sheet, flow, feed, growth.percent) else continue
+  <dl class="scaled">
+    for scale in Scale.all {
+      servers = what_if.servers_at(state.sheet, flow, feed, scale.percent) else continue
       extra_servers = servers - state.figures.sizing.total
       <div>
-        <dt>{growth.label}</dt>
+        <dt>{scale.label}</dt>
         <dd>{words.servers(servers)}</dd>
         <dd>{words.signed_dollars(extra_servers * state.sheet.cluster.server_price())}</dd>
       </div>

@@ -4,17 +4,17 @@ import ../steps { enter, example_total, open_with, pick, text_of, total }
 
 with test_tabs
 
-test "the cost of growth is what the page shows once the feed has grown" {
+test "the cost of a scaled peak is what the page shows once that peak is entered" {
   tab = open_tab("/")
   pick(tab, "Partner truck pings")
 
   // At half, 15.8 TB sets the count. Above that, 14:00 does, with 433 and then 958 MB/s.
-  expect text_of(tab, ".growth dd")
+  expect text_of(tab, ".scaled dd")
     == "8 servers | −$640.00 | 13 servers | +$2,560.00 | 25 servers | +$10,240.00"
   enter(tab, "Messages at its peak /h", "360m")
   expect total(tab) == "13 servers · $8,320.00"
   enter(tab, "Messages at its peak /h", "10,000,000,000")
-  expect text_of(tab, ".growth dt") == "Half"
+  expect text_of(tab, ".scaled dt") == "Half"
 }
 
 test "half of a feed of rare, large messages isn't sized a server short" {
@@ -22,7 +22,7 @@ test "half of a feed of rare, large messages isn't sized a server short" {
   pick(tab, "Depot videos")
 
   // Three and a half messages an hour store 9.2 TB, which needs 4 working servers.
-  expect tab.texts(css(".growth dd"))[0] == "6 servers"
+  expect tab.texts(css(".scaled dd"))[0] == "6 servers"
 }
 
 test "a batch is moved out of the peak, and then left where it is" {

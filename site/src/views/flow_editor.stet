@@ -4,7 +4,7 @@ import ../rules/flow { Flow }
 import ../selection { update }
 import ../state
 import ../words
-import ./advice { BestStartButton, GrowthSteps }
+import ./advice { BestStartButton, ScaledPeaks }
 import ./billing_fields { BillingFields }
 import ./inputs { NameInput, Switch }
 import ./kind_fields { KindFields }
@@ -48,7 +48,7 @@ pub view FlowEditor(flow: Flow, at: Size) {
         </button>
       </div>
     }
-    if flow.kind is :feed(feed) { <GrowthSteps flow={flow} feed={feed}/> }
+    if flow.kind is :feed(feed) { <ScaledPeaks flow={flow} feed={feed}/> }
     if flow.kind is :reader(reader) and reader.batch is some(batch) {
       <BestStartButton flow={flow} reader={reader} batch={batch}/>
     }

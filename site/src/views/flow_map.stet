@@ -1,6 +1,6 @@
 // A diagram of the flows, in which messages run from left to right.
 import icons { Icon }
-import ../map_layout { Layout, Link, Place }
+import ../map_layout { Layout, Link, Spot }
 import ../selection
 import ../state
 import ../words
@@ -45,7 +45,7 @@ view Diagram() {
       <svg viewBox="0 0 {@map_width} {@map_height}" preserveAspectRatio="none" aria-hidden="true">
         for link in @layout.links key link.target.at { <Ribbon link={link}/> }
       </svg>
-      for place in @layout.places key state.sheet.flows[place.at].id { <Card place={place}/> }
+      for spot in @layout.spots key state.sheet.flows[spot.at].id { <Card spot={spot}/> }
     </div>
   </div>
 }
@@ -68,24 +68,24 @@ view Ribbon(link: Link) {
   </g>
 }
 
-view Card(place: Place) {
-  flow = state.sheet.flows.get(place.at) else return
+view Card(spot: Spot) {
+  flow = state.sheet.flows.get(spot.at) else return
 
   <button
     id="flow-{flow.id}"
     class="plain flow-card team-{color_of(flow.team)}"
     class.proposed={state.is_in_proposal(flow.id)}
-    aria-current={selection.position == place.at}
+    aria-current={selection.position == spot.at}
     data-tip="{flow.name} · {state.sheet.teams[flow.team]}"
     on.click={selection.select(flow.id)}
-    style.--depth={place.column}
-    style.left="{F64(place.column * column_width * 100) / F64(@map_width)}%"
+    style.--depth={spot.column}
+    style.left="{F64(spot.column * column_width * 100) / F64(@map_width)}%"
     style.width="{F64(card_width * 100) / F64(@map_width)}%"
-    style.top="{(place.row + 0.5) * row_height}px"
+    style.top="{(spot.row + 0.5) * row_height}px"
   >
     <KindIcon kind={flow.kind}/>
     <b>{flow.name}</b>
-    <span class="charge">{words.dollars(state.figures.bill.lines[place.at].charge.total())}</span>
+    <span class="charge">{words.dollars(state.figures.bill.lines[spot.at].charge.total())}</span>
     <small>{words.summary(flow.kind)}</small>
     if state.is_in_proposal(flow.id) { <span class="tag">"Proposed"</span> }
   </button>
