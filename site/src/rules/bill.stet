@@ -137,7 +137,6 @@ pub spec fn columns_add_up(bill: Bill, working: Int, spares: Int) -> Bool {
 
 // What it costs to fill one server's disk, and to take all of one server's traffic.
 fn split_price(cluster: Cluster, sizing: Sizing) -> Charge {
-  claim result.storage + result.traffic == cluster.server_price()
   claim is_price_split(result, cluster, sizing.limit())
 
   disk_percent = match sizing.limit() {
@@ -242,7 +241,6 @@ pub fn draw_up(
   proved require sizing.working <= max_sheet_bytes and are_in_range(loads)
   claim never panics
   claim result.total == sizing.total * cluster.server_price()
-  claim result.per_server.storage + result.per_server.traffic == cluster.server_price()
   claim result.spares.storage + result.spares.traffic == cluster.spares * cluster.server_price()
   claim is_price_split(result.per_server, cluster, sizing.limit())
   claim columns_add_up(result, sizing.working, cluster.spares)

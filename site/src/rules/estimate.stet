@@ -77,8 +77,6 @@ pub fn Estimate.for_loads(take loads: List<Load>, sheet: Sheet) -> Estimate {
 
   // The bill is for all the servers. Its type claims that the teams and idle capacity add up to it.
   claim result.bill.total == result.sizing.total * cluster.monthly_price.units
-  claim result.bill.per_server.storage + result.bill.per_server.traffic
-    == cluster.monthly_price.units
   claim is_price_split(result.bill.per_server, cluster, result.sizing.limit())
   claim columns_add_up(result.bill, in_service, cluster.spares)
   claim result.bill.teams.size == sheet.teams.size

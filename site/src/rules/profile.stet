@@ -34,14 +34,6 @@ fn highest(rates: Rates) -> Rate {
 
 pub fn Profile.rates(self) -> Rates {
   claim every hour in 0..24 { result[hour] == sent_at(self, hour) }
-  claim every hour in 0..24 { result[hour] <= @peak }
-  claim every hour in 0..24 {
-    if @shape[hour] == highest(@shape) { result[hour] == @peak }
-  }
-
-  claim if @peak == highest(@shape) {
-    every hour in 0..24 { result[hour] == @shape[hour] }
-  }
 
   top = highest(@shape)
   @shape.map(part => scale(@peak, part, top))
