@@ -75,8 +75,6 @@ fn bytes_read(input: Volume, reader: Reader, hour: Hour) -> Bytes {
 proof fn reading_agrees(flow: Flow, reader: Reader, input: Volume, hour: Hour) {
   require flow.kind == :reader(reader)
   claim bytes_read(input, reader, hour) == read_by(flow, input.exact(), hour)
-
-  prove input.messages.sum() == input.exact().counts.sum()
 }
 
 fn reader_load(flow: Flow, input: Volume, reader: Reader) -> Load {

@@ -62,25 +62,7 @@ proof fn storage_covers_a_midnight(
   if count > 0 {
     at = count - 1
     storage_covers_a_midnight(sheet, loads, place, midnight, at)
-    one_flows_storage_covers_a_midnight(
-      loads[at].stored,
-      place,
-      midnight,
-      sheet.flows[at],
-      Course.of(sheet).intake(at),
-    )
   }
-}
-
-proof fn one_flows_storage_covers_a_midnight(
-  stored: Int,
-  place: Place,
-  midnight: Int,
-  flow: Flow,
-  intake: Intake,
-) {
-  require is_storage_of(stored, place, flow, intake) and place * 30 <= midnight <= place * 30 + 30
-  claim on_disk(midnight, flow, intake) <= stored
 }
 
 pub proof fn nothing_is_needed_before_a_start(sheet: Sheet, place: Place, at: Size) {

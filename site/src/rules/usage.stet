@@ -110,9 +110,7 @@ proof fn feed_is_covered(load: Load, flow: Flow, feed: Feed) {
   counts = output_of(flow, no_messages()).counts
   each_copied = feed.message_bytes * feed.keeping.copies
   prove load.stored == counts.sum() * each_copied * feed.keeping.days
-      and every hour in 0..24 { load.traffic[hour] == counts[hour] * each_copied } by {
-    unfold is_load_of(load, flow, no_messages())
-  }
+    and every hour in 0..24 { load.traffic[hour] == counts[hour] * each_copied }
 
   day_is_covered(feed.profile, counts, 24)
   prove counts.sum() * (feed.profile.shape.max() else 0)
