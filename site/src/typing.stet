@@ -3,7 +3,7 @@
 //   What's typed         Its view       Takes effect               If it's turned down
 //   A number or a name   SettingInput   at Enter, or on leaving    the saved text comes back
 //   The hourly rates     PasteBox       on leaving                 it stays, to be mended
-//   A new team's name    TypingInput    when its form is sent      it stays
+//   A new team's name    FormInput      when its form is sent      it stays
 //
 // Besides the browser's own ways, a field is left when a pressed control is released, and when a
 // stroke on a feed's chart turns out to be a drawing.
@@ -46,16 +46,6 @@ fn Typing.hear_key(edit self, key: KeyEvent) {
 // A field has kept the keys that it needs, so any other is a shortcut wherever the cursor is.
 pub fn as_shortcut(key: KeyEvent) -> KeyEvent { KeyEvent { ..key, in_text_field: false } }
 
-// This only holds the typing. Its caller gives it effect, and clears it.
-pub view TypingInput(edit typing: Typing, saved: Str = "", ...input) {
-  <input
-    value={@typing.text else saved}
-    on.input={@typing.hear_input(value, saved)}
-    on.keydown={@typing.hear_key(event)}
-    ...
-  />
-}
-
 // It doesn't wait for `change`, which Chromium leaves out if the entry is one that Undo took away.
 pub view SettingInput(saved: Str, on.enter: Text, ...input) {
   var typing = Typing()
@@ -66,9 +56,10 @@ pub view SettingInput(saved: Str, on.enter: Text, ...input) {
     on.enter(text)
   }
 
-  <TypingInput
-    typing={edit @typing}
-    saved={saved}
+  <input
+    value={@typing.text else saved}
+    on.input={@typing.hear_input(value, saved)}
+    on.keydown={@typing.hear_key(event)}
     on.keydown.enter={finish()}
     on.blur={finish()}
     ...
@@ -90,6 +81,17 @@ pub view PasteBox(edit typing: Typing, saved: Str, on.enter: Text, ...textarea) 
     on.blur={if @typing.text is some(text) { on.enter(text) }}
     ...
   ></textarea>
+}
+
+// An input that starts empty, and waits for its form. The caller gives the typing effect, and clears
+// it. SettingInput isn't built on this, since that made each edit of a full sheet a tenth slower.
+pub view FormInput(edit typing: Typing, ...input) {
+  <input
+    value={@typing.text else ""}
+    on.input={@typing.hear_input(value, "")}
+    on.keydown={@typing.hear_key(event)}
+    ...
+  />
 }
 
 const text_field = ":is(input:not([type=checkbox]), textarea)"

@@ -3,7 +3,7 @@ import icons { Icon }
 import unicode
 import ../rules/flow { Name, max_name_length }
 import ../state { change }
-import ../typing { Typing, TypingInput }
+import ../typing { FormInput, Typing }
 import ./inputs { NameInput }
 import ./parts { TeamName }
 
@@ -45,7 +45,7 @@ view NewTeamForm() {
 
   <form class="team-row" on.submit={add()}>
     <TeamName team={state.sheet.teams.size} name=""/>
-    <TypingInput
+    <FormInput
       typing={edit @typing}
       aria-label="New team"
       placeholder="New team"
