@@ -83,8 +83,9 @@ pub view PasteBox(edit typing: Typing, saved: Str, on.enter: Text, ...textarea) 
   ></textarea>
 }
 
-// An input that starts empty, and waits for its form. The caller gives the typing effect, and clears
-// it. SettingInput isn't built on this, since that made each edit of a full sheet a tenth slower.
+// An input that starts empty, and waits for its form. The caller gives the typing effect, and
+// clears it. SettingInput isn't built on this, since that made each edit of a full sheet a tenth
+// slower.
 pub view FormInput(edit typing: Typing, ...input) {
   <input
     value={@typing.text else ""}
